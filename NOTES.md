@@ -1,0 +1,14 @@
+# Notes
+
+## Open questions
+- **When has a counter "used up its erasures"?** The spec also says that the flash survives a hundred of them. So the hundredth erasure works, and the counter is worn out on the turn that needs one more.
+- **Can the power fail?** The spec doesn't say so, and it isn't simulated. The scrap is one erase block, so a real wheel that lost power between an erasure and the next write would lose its tally.
+
+## Rules that must always hold
+1. Between erasures, the flash only clears bits.
+2. The flash is never erased more than a hundred times. A counter that needs more is reported as worn out, and no other counter is.
+3. Until the counter wears out, the value read from flash is the last one stored.
+4. Skipping ahead gives the same results, statistically, as simulating every turn.
+5. Estimates average out near the true count.
+6. I'm never advised to use a growth rate that wore out.
+7. The same options and seed give the same report.
