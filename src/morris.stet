@@ -1,0 +1,43 @@
+// The mathematics of Morris's counter. With a growth rate of a, a counter that holds c goes up by
+// one on each turn with probability (1 + a)^-c, and stands for ((1 + a)^c - 1) / a turns.
+import random
+
+// How much more each step of the counter is worth than the one before, in percent. Morris's first
+// counter doubled, which is 100. At 0, the counter is exact.
+pub type Growth = F64 where it >= 0.0 and it.is_finite(), "must be 0 or more"
+
+// The number of turns that a stored value stands for.
+pub fn estimate(growth: Growth, value: Int) -> F64 {
+  rate = growth / 100.0
+  if rate == 0.0 { return F64(value) }
+
+  (F64(value) * rate.log1p()).expm1() / rate
+}
+
+// How long a counter waits at each value. All the lifetimes of one growth rate share this table, so
+// that a draw costs just one logarithm.
+pub type Waits { scales: List<F64> }
+
+// Covers the values from 0 to `highest_value`.
+pub fn Waits.new(growth: Growth, highest_value: Size) -> Waits {
+  log_base = (growth / 100.0).log1p()
+  scales = List.filled_by(highest_value + 1, value => {
+    chance = (-F64(value) * log_base).exp()
+    -1.0 / (-chance).log1p()
+  })
+
+  Waits { scales }
+}
+
+// Draws the number of turns up to and including the one that raises a counter from `value`. Returns
+// none if that's more than `turns_left`.
+pub fn Waits.draw(self, value: Size, turns_left: Size, edit rng: random.Rng) -> Int? {
+  claim if result is some(wait) { 1 <= wait <= turns_left }
+
+  if turns_left == 0 { return none }
+
+  // An exponential variable, scaled and rounded down, has exactly the geometric distribution of the
+  // number of turns that leave the counter alone.
+  idle_turns = -(1.0 - rng.float()).ln() * @scales[value]
+  1 + try idle_turns.to_int(0, turns_left - 1)
+}
