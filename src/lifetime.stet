@@ -1,0 +1,37 @@
+// One wheel's life, from blank flash to its last turn.
+import random
+import ./flash { Erasures, FlashSize }
+import ./morris { Waits }
+import ./tally { Tally }
+
+// A float can hold each of these exactly, which drawing a wait relies on.
+pub type Turns = Int where 1 <= it <= 1 << 53
+
+// What's found on the flash at the end. `worn_out_at` is the turn that it couldn't record.
+pub data Lifetime { value: Int, erasures: Erasures, worn_out_at: Turns? }
+
+// Skips from each increment straight to the next. `waits` has to cover every value that fits on
+// this much flash.
+pub fn live(turns: Turns, flash_size: FlashSize, waits: Waits, edit rng: random.Rng) -> Lifetime {
+  claim 0 <= result.value <= turns
+  claim (result.worn_out_at is not none) == (Tally.increment failed _)
+  claim if result.worn_out_at is some(turn) {
+    turn <= turns and result.erasures == 100 and result.value == tally.highest_value(flash_size)
+  }
+
+  var counter = Tally.new(flash_size), stored = 0, turn = 0, worn_out_at: Turns? = none
+  while waits.draw(stored, turns - turn, edit rng) is some(wait) {
+    invariant stored == tally.read(counter.chip.bytes) and 0 <= stored <= turn <= turns
+    invariant counter.chip.bytes.size == flash_size
+
+    turn += wait
+    counter.increment() catch flash.WornOut(_) {
+      worn_out_at = turn
+      break
+    }
+
+    stored += 1
+  }
+
+  Lifetime { value: tally.read(counter.chip.bytes), erasures: counter.chip.erasures, worn_out_at }
+}
