@@ -1,0 +1,52 @@
+const millennium = Setup { turns: 15_778_800_000, flash_size: 16, lifetimes: 400, seed: 1 }
+
+test "a trial sums up its lifetimes, taken one at a time" (seed: u64, extra_lifetimes: u8) {
+  // The first rate lasts, the second wears out about half of the time, and the third always does.
+  growth = each(5.0, 0.1, 0.0)
+  setup = Setup { turns: 1480, flash_size: 2, lifetimes: 1 + Int(extra_lifetimes), seed }
+  waits = Waits.new(growth, 908)
+  lives = List.filled_by(setup.lifetimes, index => {
+    var rng = random.stream(seed, index)
+    lifetime.live(1480, 2, waits, edit rng)
+  })
+
+  trial = run(setup, growth)
+  count = F64(lives.size)
+  expect trial.mean_erasures == lives.sum(life => F64(life.erasures)) / count
+  expect trial.most_erasures == lives.map(life => life.erasures).max()
+
+  worn_turns = lives.filter_map(life => life.worn_out_at)
+  if worn_turns.min() is some(earliest_turn) {
+    expect trial.outcome == :wore_out(Losses { count: worn_turns.size, earliest_turn })
+    return
+  }
+
+  errors = lives.map(life => (morris.estimate(growth, life.value) - 1480.0) / 1480.0)
+  :lasted(summary) = trial.outcome else panic("no lifetime wore out")
+  expect (summary.bias - errors.sum() / count).abs() < 1e-12
+  expect (summary.typical - (errors.sum(e => e * e) / count).sqrt()).abs() < 1e-12
+  expect errors.any(e => (e - summary.worst).abs() < 1e-12)
+  expect errors.all(e => e.abs() < summary.worst.abs() + 1e-12)
+}
+
+test "over a millennium, the errors are centered on zero and as large as theory says" {
+  growth = each(0.15, 1.0, 4.0)
+  :lasted(errors) = run(millennium, growth).outcome else panic("these rates fit in 16 bytes")
+  expected = (growth / 200.0).sqrt()
+
+  // Each limit is about four standard errors, for 400 lifetimes.
+  expect errors.bias.abs() < 0.2 * expected
+  expect (errors.typical / expected - 1.0).abs() < 0.15
+}
+
+test "a seed repeats its results, and another seed doesn't" {
+  expect run(millennium, 5.0) == run(millennium, 5.0)
+  expect run(millennium, 5.0) != run(Setup { ..millennium, seed: 2 }, 5.0)
+}
+
+test "the best rate is the slowest that lasted, in any order" {
+  setup = Setup { ..millennium, lifetimes: 3 }
+  expect best([1.0, 0.01, 0.5, 0.5, 2.0].map(growth => run(setup, growth))) == 2
+  expect best([run(setup, 0.01)]) is none
+  expect best([]) is none
+}
