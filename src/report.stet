@@ -1,0 +1,65 @@
+// Puts the trials' results into words and a table.
+import unicode
+import ./flash
+import ./tally
+import ./trial { Setup, Trial }
+import ./wheel { Pace }
+
+pub fn render(pace: Pace, setup: Setup, trials: [Trial]) -> Text {
+  [introduction(pace, setup), results(pace, trials), verdict(trials)].join("\n")
+}
+
+fn introduction(pace: Pace, setup: Setup) -> Text {
+  years = wheel.years.with_noun("year")
+  highest = tally.highest_value(setup.flash_size).with_commas()
+  """
+    Wheel  {pace.with_noun("turn")} a minute for {years}: {setup.turns.with_noun("turn")}
+    Flash  {setup.flash_size} bytes and {flash.max_erasures} erasures: enough to count to {highest}
+    Trial  {setup.lifetimes.with_noun("lifetime")} at each growth rate, from seed {setup.seed}
+
+    """
+}
+
+fn results(pace: Pace, trials: [Trial]) -> Text {
+  var rows: List<List<Text>> = [
+    ["Growth", "Mean", "Most", "Typical", "Mean", "Worst", "Lifetimes"],
+    ["rate", "erasures", "erasures", "error", "error", "error", "worn out"],
+  ]
+
+  for tried in trials {
+    wear: List<Text> = ["{tried.growth}%", tried.mean_erasures.to_fixed(1), "{tried.most_erasures}"]
+    rest: List<Text> = match tried.outcome {
+      :lasted(errors) => [
+        percent(errors.typical),
+        signed(errors.bias),
+        signed(errors.worst),
+        "none",
+      ]
+      :wore_out(losses) => {
+        year = wheel.year_of(losses.earliest_turn, pace)
+        ["-", "-", "-", "{losses.count.with_commas()}, from year {year}"]
+      }
+    }
+
+    rows.push(wear + rest)
+  }
+
+  unicode.format_table(rows, [:right, :right, :right, :right, :right, :right])
+}
+
+fn verdict(trials: [Trial]) -> Text {
+  at = trial.best(trials) else return "Every rate wore out. Try faster growth or more flash.\n"
+  :lasted(errors) = trials[at].outcome else panic("the best rate is one that lasted")
+  years_off = (errors.typical * F64(wheel.years)).to_fixed(1)
+  """
+    Best: {trials[at].growth}% is the slowest growth that never wore out.
+    Its tally is typically off by {percent(errors.typical)}, or {years_off} years of turning.
+
+    """
+}
+
+fn percent(fraction: F64) -> Text { "{(100.0 * fraction).to_fixed(2)}%" }
+
+fn signed(fraction: F64) -> Text {
+  "{if fraction < 0.0 { "-" } else { "+" }}{percent(fraction.abs())}"
+}

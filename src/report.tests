@@ -1,0 +1,35 @@
+import ./trial { Errors, Losses }
+
+const trials = [
+  Trial {
+    growth: 2.0,
+    mean_erasures: 7.75,
+    most_erasures: 8,
+    outcome: :lasted(Errors { typical: 0.1, bias: -0.0012, worst: 0.345 }),
+  },
+  Trial {
+    growth: 0.125,
+    mean_erasures: 100.0,
+    most_erasures: 100,
+    outcome: :wore_out(Losses { count: 1200, earliest_turn: 15_778_801 }),
+  },
+]
+
+test "the table has errors for a rate that lasted, and losses for one that didn't" {
+  expect results(30, trials) == """
+    Growth      Mean      Most  Typical    Mean    Worst  Lifetimes
+      rate  erasures  erasures    error   error    error  worn out
+        2%       7.8         8   10.00%  -0.12%  +34.50%  none
+    0.125%     100.0       100        -       -        -  1,200, from year 2
+
+    """
+}
+
+test "the verdict passes over a rate that wore out" {
+  expect verdict(trials) == """
+    Best: 2% is the slowest growth that never wore out.
+    Its tally is typically off by 10.00%, or 100.0 years of turning.
+
+    """
+  expect verdict(trials[1..]) == "Every rate wore out. Try faster growth or more flash.\n"
+}
