@@ -1,6 +1,7 @@
 import cli
 import io
 import ./flash { FlashSize }
+import ./ladder
 import ./morris { Growth }
 import ./report
 import ./trial { LifetimeCount, Setup }
@@ -9,7 +10,7 @@ import ./wheel { Pace }
 // Counts a thousand years of prayer wheel turns with Morris counters, on flash that survives a
 // hundred erasures, and charts their error against their wear.
 data Options {
-  growth: List<Growth>,             // a growth rate to try
+  growth: List<Growth>,             // a growth rate to try, in place of the usual ten
   flash: FlashSize = 16,            // the size of the flash
   pace: Pace = 30,                  // turns per minute
   lifetimes: LifetimeCount = 1000,  // lifetimes to simulate at each rate
@@ -33,7 +34,10 @@ fn main() -> u8 {
     seed: options.seed,
   }
 
-  trials = options.growth.map(growth => trial.run(setup, growth))
+  var rates = options.growth
+  if rates.is_empty() { rates = ladder.growth_rates(setup.turns, setup.flash_size) }
+
+  trials = rates.map(growth => trial.run(setup, growth))
   io.write_stdout(report.render(options.pace, setup, trials)) catch e {
     return io.report(1, "prayer-wheel: the output is incomplete: {e}")
   }

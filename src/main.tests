@@ -18,6 +18,14 @@ test "the report describes the wheel, and names the best rate" with scenarios {
   })
 }
 
+test "with no rates named, it finds one that nearly uses up the flash" with scenarios {
+  with_tool(() => {
+    report = run_command("--lifetimes 5").stdout
+    expect report.contains("Best: 0.143% is")
+    expect report.contains("  5, from year ")
+  })
+}
+
 test "a number that's out of range is refused" with scenarios {
   (option, value) = each(
     ("--flash", "1"),

@@ -14,6 +14,20 @@ pub fn estimate(growth: Growth, value: Int) -> F64 {
   (F64(value) * rate.log1p()).expm1() / rate
 }
 
+// The growth rate at which `value` stands for this many turns.
+pub fn growth_to_reach(value: Int, turns: Int) -> Growth {
+  require 2 <= value < turns
+
+  // These are below and above the answer for any Ints. Each pass halves the range's logarithm.
+  var low = 1e-40, high = 1e40
+  for _ in 0..64 {
+    middle = (low * high).sqrt()
+    if estimate(middle, value) < F64(turns) { low = middle } else { high = middle }
+  }
+
+  high
+}
+
 // How long a counter waits at each value. All the lifetimes of one growth rate share this table, so
 // that a draw costs just one logarithm.
 pub type Waits { scales: List<F64> }

@@ -13,6 +13,12 @@ test "a counter that doesn't grow, or barely does, is exact" {
   for value in 0..=1234 { expect waits.draw(value, 10, edit rng) == 1 }
 }
 
+test "growth_to_reach undoes estimate" (extra_value: u32, extra_turns: u32) {
+  value = 2 + Int(extra_value)
+  turns = each(value + 1 + Int(extra_turns), Int.max_value())
+  expect (estimate(growth_to_reach(value, turns), value) / F64(turns) - 1.0).abs() < 1e-12
+}
+
 test "the first turn always counts" (growth: Growth, seed: u64) {
   var rng = random.new(seed)
   expect Waits.new(growth, 0).draw(0, 1, edit rng) == 1
