@@ -1,12 +1,15 @@
-// Puts the trials' results into words and a table.
+// Puts the trials' results into words, a chart and a table.
 import unicode
+import ./chart
 import ./flash
 import ./tally
 import ./trial { Setup, Trial }
 import ./wheel { Pace }
 
 pub fn render(pace: Pace, setup: Setup, trials: [Trial]) -> Text {
-  [introduction(pace, setup), results(pace, trials), verdict(trials)].join("\n")
+  [introduction(pace, setup), chart.render(trials), results(pace, trials), verdict(trials)].join(
+    "\n"
+  )
 }
 
 fn introduction(pace: Pace, setup: Setup) -> Text {

@@ -1,0 +1,35 @@
+// A grid of characters to draw on. Row 0 is at the top.
+
+pub type Canvas { rows: List<List<Char>> }
+
+pub fn Canvas.new(width: Size, height: Size) -> Canvas {
+  Canvas { rows: List.filled(height, List.filled(width, Char(' '))) }
+}
+
+pub fn Canvas.write(edit self, column: Int, row: Int, text: Str) {
+  for offset, char in text.char_list() { @rows[row][column + offset] = char }
+}
+
+// Whether a word this wide would fit on the canvas here, without touching anything in its row.
+pub fn Canvas.has_room(self, column: Int, row: Int, width: Size) -> Bool {
+  cells = @rows.get(row) else return false
+  if column < 0 or column + width > cells.size { return false }
+
+  cells[max(column - 1, 0)..min(column + width + 1, cells.size)].all(cell => cell == ' ')
+}
+
+pub fn Canvas.line(self, row: Int) -> Text {
+  var line = ""
+  for cell in @rows[row] { line.push_char(cell) }
+  line
+}
+
+test "a word needs a gap on each side, or the edge" {
+  var canvas = Canvas.new(8, 1)
+  canvas.write(3, 0, "●a")
+  expect canvas.line(0) == "   ●a   "
+  expect canvas.has_room(0, 0, 2) and canvas.has_room(6, 0, 2)
+  expect not canvas.has_room(0, 0, 3) and not canvas.has_room(5, 0, 2)
+  expect not canvas.has_room(-1, 0, 1) and not canvas.has_room(6, 0, 3)
+  expect not canvas.has_room(0, 1, 1)
+}

@@ -1,0 +1,116 @@
+// Charts error against erasures. The right edge is the flash's limit, and the rates that wore out
+// are listed beyond it.
+import ./canvas { Canvas }
+import ./flash { max_erasures }
+import ./trial { Trial }
+
+const last_column = 60
+const last_row = 16
+const erasures_per_tick = 20
+
+// `error` is in percent.
+data Point { erasures: F64, error: F64, label: Text }
+
+// A logarithmic axis, which runs from its first tick to its last.
+data ErrorAxis { ticks: List<F64> }
+
+// The shortest axis that has room for these errors.
+fn ErrorAxis.around(errors: [F64]) -> ErrorAxis {
+  // An error of zero has no logarithm. It's drawn on the bottom row.
+  positive = errors.filter(error => error > 0.0)
+  low = positive.min_by(error => error) else 1.0
+  high = positive.max_by(error => error) else 10.0
+
+  leading_digits: List<Int> = if high / low > 100.0 { [1] } else { [1, 2, 3, 5] }
+  var ticks = List<F64>()
+  for exponent in decade_of(low) - 1..=decade_of(high) + 1 {
+    for digit in leading_digits { ticks.push(F64.from_decimal(digit, exponent)) }
+  }
+
+  first = ticks.partition_point(tick => tick < low) - 1
+  last = ticks.partition_point(tick => tick < high)
+  ErrorAxis { ticks: ticks[first..=last] }
+}
+
+fn decade_of(error: F64) -> Int {
+  error.log10().floor().to_int() else panic("errors are finite")
+}
+
+// How many rows below the top this error is.
+fn ErrorAxis.depth(self, error: F64) -> F64 {
+  top = @ticks[@ticks.size - 1]
+  F64(last_row) * (top / error).ln() / (top / @ticks[0]).ln()
+}
+
+fn ErrorAxis.row(self, error: F64) -> Int { @depth(error).round().to_int_clamped(0, last_row) }
+
+fn column_of(erasures: F64) -> Int {
+  (erasures * F64(last_column) / F64(max_erasures)).round().to_int_clamped(0, last_column)
+}
+
+pub fn render(trials: [Trial]) -> Text {
+  var points = List<Point>(), worn_out = List<Text>()
+  for tried in trials {
+    label = "{tried.growth}%"
+    match tried.outcome {
+      :lasted(errors) =>
+        points.push(Point { erasures: tried.mean_erasures, error: 100.0 * errors.typical, label })
+      :wore_out(_) => worn_out.push(label)
+    }
+  }
+
+  axis = ErrorAxis.around(points.map(point => point.error))
+  var plot = Canvas.new(last_column + 1, last_row + 1)
+  for point in points {
+    plot.write(column_of(point.erasures), axis.row(point.error), "●")
+  }
+
+  for point in points {
+    add_label(edit plot, column_of(point.erasures), axis.row(point.error), point.label)
+  }
+
+  frame(plot, axis, beyond_the_limit(worn_out))
+}
+
+// Writes the label near its point. If the chart is too crowded there, the table still has it.
+fn add_label(edit plot: Canvas, column: Int, row: Int, label: Str) {
+  left = column + 1 - label.size
+  for (start, line) in [(column, row - 1), (left, row - 1), (column + 2, row), (left, row + 1)] {
+    if plot.has_room(start, line, label.size) {
+      plot.write(start, line, label)
+      return
+    }
+  }
+}
+
+// The lines to the right of the plot, from the top down.
+fn beyond_the_limit(labels: [Text]) -> List<Text> {
+  var lines: List<Text> = ["worn out"]
+  shown = if labels.size <= last_row { labels.size } else { last_row - 1 }
+  for label in labels[..shown] { lines.push("× {label}") }
+  if shown < labels.size { lines.push("and {labels.size - shown} more") }
+  lines
+}
+
+fn frame(plot: Canvas, axis: ErrorAxis, notes: [Text]) -> Text {
+  margin = axis.ticks.map(error => "{error}% ".size).max() else panic("an axis has ticks")
+  var out = "Typical error     ● a growth rate\n"
+  for row in 0..=last_row {
+    tick = axis.ticks.first_where(error => axis.row(error) == row)
+    left = if tick is some(error) { "{error}% ┤" } else { "│" }
+    note = if row < notes.size { " {notes[row]}" } else { "" }
+    out.add("{left.pad_start(margin + 1)}{plot.line(row)}┃{note}\n")
+  }
+
+  var rule = Canvas.new(last_column + 1, 1), numbers = Canvas.new(last_column + 2, 1)
+  rule.write(0, 0, "─".repeat(last_column + 1))
+  for erasures in 0..=max_erasures by erasures_per_tick {
+    column = column_of(F64(erasures))
+    number = "{erasures}"
+    rule.write(column, 0, "┬")
+    numbers.write(column - number.size / 2, 0, number)
+  }
+
+  indent = " ".repeat(margin)
+  out + "{indent}└{rule.line(0)}┚\n{indent} {numbers.line(0)} erasures\n"
+}

@@ -1,0 +1,61 @@
+import ./trial { Errors, Losses }
+
+fn lasting(growth: F64, erasures: F64, typical: F64) -> Trial {
+  errors = Errors { typical, bias: 0.0, worst: typical }
+  Trial { growth, mean_erasures: erasures, most_erasures: 100, outcome: :lasted(errors) }
+}
+
+fn worn(growth: F64) -> Trial {
+  losses = Losses { count: 1, earliest_turn: 1 }
+  Trial { growth, mean_erasures: 100.0, most_erasures: 100, outcome: :wore_out(losses) }
+}
+
+fn column_in(line: Str, mark: Char) -> Int? { line.char_list().find(mark) }
+
+test "a point is level with its error, and above its erasures" {
+  lines = render([lasting(2.0, 20.0, 0.1), lasting(0.5, 80.0, 0.05), worn(0.1)]).lines()
+  rule = lines[18].char_list()
+  ticks = List.filled_by(rule.size, column => column).filter(column => rule[column] == '┬')
+  expect lines[19].words().list() == ["0", "20", "40", "60", "80", "100", "erasures"]
+
+  high = lines.first_where(line => line.trim().starts_with("10% ┤")) else panic("no 10%")
+  low = lines.first_where(line => line.trim().starts_with("5% ┤")) else panic("no 5%")
+  expect column_in(high, '●') == ticks[1]
+  expect column_in(low, '●') == ticks[4]
+  expect lines[1].ends_with("┃ worn out") and lines[2].ends_with("┃ × 0.1%")
+}
+
+test "the axis is logarithmic, and no longer than it has to be" {
+  axis = ErrorAxis.around([2.6, 21.0])
+  expect axis.ticks == [2.0, 3.0, 5.0, 10.0, 20.0, 30.0]
+  expect [30.0, 60.0.sqrt(), 2.0].map(error => axis.row(error)) == [0, 8, 16]
+  expect ErrorAxis.around([0.02, 40.0]).ticks == [0.01, 0.1, 1.0, 10.0, 100.0]
+}
+
+test "a lone point is drawn inside the frame, wherever it is" {
+  error = each(0.0, 1e-16, 0.000_004, 0.01, 0.05, 1.0, 3000.0)
+  lines = render([lasting(1.0, each(0.0, 50.0, 100.0), error)]).lines()
+  expect lines[1..18].count(line => line.contains("●")) == 1
+  expect lines[1..18].all(line => column_in(line, '┃') == column_in(lines[18], '┚'))
+}
+
+test "any crowd of points keeps the frame straight" (points: List<(u8, u16)>) {
+  trials = points.map(((wear, error)) => lasting(0.125, F64(wear) / 2.55, F64(error) / 1000.0))
+  chart = render(trials)
+  lines = chart.lines()
+  expect lines.size == 20
+  expect lines[1..18].all(line => column_in(line, '┃') == column_in(lines[18], '┚'))
+  expect not chart.contains("%0")
+}
+
+test "two labels never run together" {
+  chart = render([lasting(0.5, 50.0, 0.1), lasting(0.25, F64(each(30..70)), 0.1)])
+  expect not chart.contains("%0")
+}
+
+test "worn-out rates that don't fit beside the chart are counted" {
+  expect render(List.filled(16, worn(0.1))).count("× 0.1%") == 16
+
+  crowded = render(List.filled(17, worn(0.1)))
+  expect crowded.count("× 0.1%") == 15 and crowded.contains("┃ and 2 more")
+}
