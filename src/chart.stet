@@ -1,8 +1,10 @@
 // Charts error against erasures. The right edge is the flash's limit, and the rates that wore out
 // are listed beyond it.
-import ./canvas { Canvas }
+import ./canvas { Canvas, dots_across, dots_down }
 import ./flash { max_erasures }
-import ./trial { Trial }
+import ./morris
+import ./tally
+import ./trial { Setup, Trial }
 
 const last_column = 60
 const last_row = 16
@@ -18,8 +20,8 @@ data ErrorAxis { ticks: List<F64> }
 fn ErrorAxis.around(errors: [F64]) -> ErrorAxis {
   // An error of zero has no logarithm. It's drawn on the bottom row.
   positive = errors.filter(error => error > 0.0)
-  low = positive.min_by(error => error) else 1.0
-  high = positive.max_by(error => error) else 10.0
+  low = positive.min_by(error => error) else panic("theory's error is above 0")
+  high = positive.max_by(error => error) else panic("theory's error is above 0")
 
   leading_digits: List<Int> = if high / low > 100.0 { [1] } else { [1, 2, 3, 5] }
   var ticks = List<F64>()
@@ -48,7 +50,7 @@ fn column_of(erasures: F64) -> Int {
   (erasures * F64(last_column) / F64(max_erasures)).round().to_int_clamped(0, last_column)
 }
 
-pub fn render(trials: [Trial]) -> Text {
+pub fn render(setup: Setup, trials: [Trial]) -> Text {
   var points = List<Point>(), worn_out = List<Text>()
   for tried in trials {
     label = "{tried.growth}%"
@@ -59,17 +61,47 @@ pub fn render(trials: [Trial]) -> Text {
     }
   }
 
-  axis = ErrorAxis.around(points.map(point => point.error))
+  // The axis has room for most of theory's curve, whichever rates were tried.
+  curve_ends = [5, max_erasures].map(erasures => predicted_error(setup, F64(erasures)))
+  axis = ErrorAxis.around(points.map(point => point.error) + curve_ends)
   var plot = Canvas.new(last_column + 1, last_row + 1)
   for point in points {
     plot.write(column_of(point.erasures), axis.row(point.error), "●")
   }
+
+  add_curve(edit plot, axis, setup)
 
   for point in points {
     add_label(edit plot, column_of(point.erasures), axis.row(point.error), point.label)
   }
 
   frame(plot, axis, beyond_the_limit(worn_out))
+}
+
+// The error, in percent, that theory gives for the growth rate that costs this many erasures. Such
+// a counter ends halfway through its next lap, on average.
+fn predicted_error(setup: Setup, erasures: F64) -> F64 {
+  steps = (erasures + 0.5) * F64(tally.steps_per_lap(setup.flash_size))
+  final_value = steps.to_int() else panic("the flash is small")
+  100.0 * morris.expected_error(morris.growth_to_reach(final_value, setup.turns))
+}
+
+// A cell's coordinates are those of its middle, as they are for the points. The curve is steep at
+// the left, so it takes several samples for each column of dots.
+fn add_curve(edit plot: Canvas, axis: ErrorAxis, setup: Setup) {
+  samples = 8 * dots_across * last_column
+  for sample in 0..=samples {
+    share = F64(sample) / F64(samples)
+    depth = axis.depth(predicted_error(setup, share * F64(max_erasures)))
+    x = dot_at(share * F64(last_column), dots_across, last_column) else continue
+    y = dot_at(depth, dots_down, last_row) else continue
+    plot.add_dot(x, y)
+  }
+}
+
+// Returns none for a position that's off the plot.
+fn dot_at(position: F64, dots_per_cell: Size, last_cell: Size) -> Int? {
+  ((position + 0.5) * F64(dots_per_cell)).floor().to_int(0, (last_cell + 1) * dots_per_cell - 1)
 }
 
 // Writes the label near its point. If the chart is too crowded there, the table still has it.
@@ -94,7 +126,7 @@ fn beyond_the_limit(labels: [Text]) -> List<Text> {
 
 fn frame(plot: Canvas, axis: ErrorAxis, notes: [Text]) -> Text {
   margin = axis.ticks.map(error => "{error}% ".size).max() else panic("an axis has ticks")
-  var out = "Typical error     ● a growth rate\n"
+  var out = "Typical error     ● a growth rate, as measured     ⠤⠤ theory\n"
   for row in 0..=last_row {
     tick = axis.ticks.first_where(error => axis.row(error) == row)
     left = if tick is some(error) { "{error}% ┤" } else { "│" }

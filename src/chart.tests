@@ -1,5 +1,7 @@
 import ./trial { Errors, Losses }
 
+const setup = Setup { turns: 15_778_800_000, flash_size: 16, lifetimes: 400, seed: 1 }
+
 fn lasting(growth: F64, erasures: F64, typical: F64) -> Trial {
   errors = Errors { typical, bias: 0.0, worst: typical }
   Trial { growth, mean_erasures: erasures, most_erasures: 100, outcome: :lasted(errors) }
@@ -13,7 +15,7 @@ fn worn(growth: F64) -> Trial {
 fn column_in(line: Str, mark: Char) -> Int? { line.char_list().find(mark) }
 
 test "a point is level with its error, and above its erasures" {
-  lines = render([lasting(2.0, 20.0, 0.1), lasting(0.5, 80.0, 0.05), worn(0.1)]).lines()
+  lines = render(setup, [lasting(2.0, 20.0, 0.1), lasting(0.5, 80.0, 0.05), worn(0.1)]).lines()
   rule = lines[18].char_list()
   ticks = List.filled_by(rule.size, column => column).filter(column => rule[column] == '┬')
   expect lines[19].words().list() == ["0", "20", "40", "60", "80", "100", "erasures"]
@@ -34,14 +36,14 @@ test "the axis is logarithmic, and no longer than it has to be" {
 
 test "a lone point is drawn inside the frame, wherever it is" {
   error = each(0.0, 1e-16, 0.000_004, 0.01, 0.05, 1.0, 3000.0)
-  lines = render([lasting(1.0, each(0.0, 50.0, 100.0), error)]).lines()
+  lines = render(setup, [lasting(1.0, each(0.0, 50.0, 100.0), error)]).lines()
   expect lines[1..18].count(line => line.contains("●")) == 1
   expect lines[1..18].all(line => column_in(line, '┃') == column_in(lines[18], '┚'))
 }
 
 test "any crowd of points keeps the frame straight" (points: List<(u8, u16)>) {
   trials = points.map(((wear, error)) => lasting(0.125, F64(wear) / 2.55, F64(error) / 1000.0))
-  chart = render(trials)
+  chart = render(setup, trials)
   lines = chart.lines()
   expect lines.size == 20
   expect lines[1..18].all(line => column_in(line, '┃') == column_in(lines[18], '┚'))
@@ -49,13 +51,28 @@ test "any crowd of points keeps the frame straight" (points: List<(u8, u16)>) {
 }
 
 test "two labels never run together" {
-  chart = render([lasting(0.5, 50.0, 0.1), lasting(0.25, F64(each(30..70)), 0.1)])
+  chart = render(setup, [lasting(0.5, 50.0, 0.1), lasting(0.25, F64(each(30..70)), 0.1)])
   expect not chart.contains("%0")
 }
 
 test "worn-out rates that don't fit beside the chart are counted" {
-  expect render(List.filled(16, worn(0.1))).count("× 0.1%") == 16
+  expect render(setup, List.filled(16, worn(0.1))).count("× 0.1%") == 16
 
-  crowded = render(List.filled(17, worn(0.1)))
+  crowded = render(setup, List.filled(17, worn(0.1)))
   expect crowded.count("× 0.1%") == 15 and crowded.contains("┃ and 2 more")
+}
+
+test "theory's curve passes close to what's measured" {
+  measured = trial.run(setup, each(3.3, 0.76, 0.19))
+  :lasted(errors) = measured.outcome else panic("these rates fit in 16 bytes")
+  expect (predicted_error(setup, measured.mean_erasures) / errors.typical - 100.0).abs() < 15.0
+}
+
+test "the curve runs into a point that agrees with theory" {
+  chart = render(setup, [lasting(0.25, 60.0, predicted_error(setup, 60.0) / 100.0)])
+  lines = chart.lines()
+  line = lines[1..].first_where(line => line.contains("●")) else panic("there's no point")
+  column = column_in(line, '●') else panic("there's no point")
+  cells = line.char_list()
+  expect cells[column - 1] is '⠁'..='⣿' or cells[column + 1] is '⠁'..='⣿'
 }

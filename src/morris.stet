@@ -14,6 +14,9 @@ pub fn estimate(growth: Growth, value: Int) -> F64 {
   (F64(value) * rate.log1p()).expm1() / rate
 }
 
+// The standard deviation of an estimate of many turns, as a fraction of them.
+pub fn expected_error(growth: Growth) -> F64 { (growth / 100.0 / 2.0).sqrt() }
+
 // The growth rate at which `value` stands for this many turns.
 pub fn growth_to_reach(value: Int, turns: Int) -> Growth {
   require 2 <= value < turns

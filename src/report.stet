@@ -7,9 +7,12 @@ import ./trial { Setup, Trial }
 import ./wheel { Pace }
 
 pub fn render(pace: Pace, setup: Setup, trials: [Trial]) -> Text {
-  [introduction(pace, setup), chart.render(trials), results(pace, trials), verdict(trials)].join(
-    "\n"
-  )
+  [
+    introduction(pace, setup),
+    chart.render(setup, trials),
+    results(pace, trials),
+    verdict(trials),
+  ].join("\n")
 }
 
 fn introduction(pace: Pace, setup: Setup) -> Text {
