@@ -13,6 +13,8 @@ pub data Lifetime { value: Int, erasures: Erasures, worn_out_at: Turns? }
 // Skips from each increment straight to the next. `waits` has to cover every value that fits on
 // this much flash.
 pub fn live(turns: Turns, flash_size: FlashSize, waits: Waits, edit rng: random.Rng) -> Lifetime {
+  // What's read back is the number of increments, less the one that wore the flash out.
+  claim result.value == Tally.increment.calls.size - Int(result.worn_out_at is not none)
   claim 0 <= result.value <= turns
   claim (result.worn_out_at is not none) == (Tally.increment failed _)
   claim if result.worn_out_at is some(turn) {
@@ -22,7 +24,7 @@ pub fn live(turns: Turns, flash_size: FlashSize, waits: Waits, edit rng: random.
   var counter = Tally.new(flash_size), stored = 0, turn = 0, worn_out_at: Turns? = none
   while waits.draw(stored, turns - turn, edit rng) is some(wait) {
     invariant stored == tally.read(counter.chip.bytes) and 0 <= stored <= turn <= turns
-    invariant counter.chip.bytes.size == flash_size
+    invariant counter.chip.bytes.size == flash_size and stored == Tally.increment.calls.size
 
     turn += wait
     counter.increment() catch flash.WornOut(_) {
