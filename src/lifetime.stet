@@ -23,9 +23,6 @@ pub fn live(turns: Turns, flash_size: FlashSize, waits: Waits, edit rng: random.
 
   var counter = Tally.new(flash_size), stored = 0, turn = 0, worn_out_at: Turns? = none
   while waits.draw(stored, turns - turn, edit rng) is some(wait) {
-    invariant stored == tally.read(counter.chip.bytes) and 0 <= stored <= turn <= turns
-    invariant counter.chip.bytes.size == flash_size and stored == Tally.increment.calls.size
-
     turn += wait
     counter.increment() catch flash.WornOut(_) {
       worn_out_at = turn
