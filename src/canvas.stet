@@ -7,6 +7,8 @@ pub fn Canvas.new(width: Size, height: Size) -> Canvas {
 }
 
 pub fn Canvas.write(edit self, column: Int, row: Int, text: Str) {
+  require 0 <= row < @rows.size, 0 <= column <= @rows[row].size - text.char_count()
+
   for offset, char in text.char_list() { @rows[row][column + offset] = char }
 }
 
