@@ -1,4 +1,5 @@
 // The seeds are fixed, so the statistical tests give the same verdict on every run.
+import ./wheel
 
 // The plain version, written from the spec. It tosses a coin on every turn, and in place of flash
 // has just a count of the bits that are left to clear.
@@ -101,4 +102,59 @@ test "estimates average out near the true count" {
   // After n turns, an estimate's variance is a n (n - 1) / 2.
   variance = growth / 100.0 * F64(turns) * F64(turns - 1) / 2.0
   expect (mean - F64(turns)).abs() < 4.0 * (variance / F64(count)).sqrt()
+}
+
+// How a run of turns shifts the chances of a counter's values: `[from][to]` is the chance of going
+// from one to the other, less 1 where they're the same. Leaving that 1 out keeps the digits of a
+// chance that's far below a float's last place.
+type Shifts { rows: List<List<F64>> }
+
+fn Shifts.then(self, later: Shifts) -> Shifts {
+  var rows = copy @rows
+  for from, edit row in rows {
+    for to in from..row.size {
+      row[to] += later.rows[from][to]
+      for via in from..=to { row[to] += @rows[from][via] * later.rows[via][to] }
+    }
+  }
+
+  Shifts { rows }
+}
+
+// The chance of each final value up to `highest`, if a coin is tossed on every turn. It starts from
+// the rule for one turn, and doubles the run for each binary digit, so a millennium is quick.
+fn every_turn_chances(turns: Turns, growth: F64, highest: Size) -> List<F64> {
+  var run = Shifts { rows: List.filled(highest + 1, List.filled(highest + 1, 0.0)) }
+  var one_turn = copy run, chance = 1.0
+  for value in 0..=highest {
+    one_turn.rows[value][value] = -chance
+    if value < highest { one_turn.rows[value][value + 1] = chance }
+    chance /= 1.0 + growth / 100.0
+  }
+
+  for digit in reverse 0..=53 {
+    run = run.then(run)
+    if ((turns >> digit) & 1) == 1 { run = run.then(one_turn) }
+  }
+
+  run.rows[0][0] += 1.0
+  run.rows[0]
+}
+
+// Of three turns, the first always counts, and then a doubling counter's chances are 1/2 and 1/4.
+expect every_turn_chances(3, 100.0, 3) == [0.0, 0.25, 0.625, 0.125]
+
+test "over a whole millennium, skipping ahead has the chances of simulating every turn" {
+  turns = wheel.lifetime_turns(each(1, 30, 17_000_000))
+  (growth, highest) = each((760.0, 24), (100.0, 64))
+  chances = every_turn_chances(turns, growth, highest)
+  expect (chances.sum() - 1.0).abs() < 1e-9
+
+  // This is the Kolmogorov-Smirnov test again, for one sample and a known distribution.
+  count = 10_000
+  found = values(skipping_lifetimes(count, turns, growth)).sorted()
+  for value in 0..=highest {
+    share = F64(found.partition_point(other => other <= value)) / F64(count)
+    expect (share - chances[..=value].sum()).abs() < 1.95 / F64(count).sqrt()
+  }
 }
