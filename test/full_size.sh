@@ -2,6 +2,20 @@
 # Runs whole millennia through the built program, $PROGRAM.
 set -eu
 
+# agrees_with_theory REPORT RATES LIFETIMES SLACK
+# So many rates lasted. At each, the typical error is within the fraction SLACK of theory's, and the
+# mean error is within four standard errors of zero.
+agrees_with_theory() {
+  awk -v rates="$2" -v lifetimes="$3" -v slack="$4" '$NF == "none" {
+    rows++
+    theory = 100 * sqrt($1 / 200)
+    ratio = $4 / theory
+    mean = $5 + 0
+    if (ratio < 1 - slack || ratio > 1 + slack) { print "typical error: " $0; bad = 1 }
+    if (mean * mean > 16 * theory * theory / lifetimes) { print "mean error: " $0; bad = 1 }
+  } END { exit bad || rows != rates }' "$1"
+}
+
 # The default run has 10,000 lifetimes of 15.8 billion turns each. The spec asks for hundreds in
 # seconds, so this limit is generous even on a slow machine.
 start=$(date +%s)
@@ -9,17 +23,16 @@ start=$(date +%s)
 [ $(($(date +%s) - start)) -le 20 ]
 grep -q '^Best: 0.143% ' default
 grep -q '^0.125% .* 1,000, from year ' default
+agrees_with_theory default 8 1000 0.1
 
-# At each rate that lasted, the typical error is within 10% of theory's, and the mean error is
-# within four standard errors of zero.
-awk '$NF == "none" {
-  rows++
-  theory = 100 * sqrt($1 / 200)
-  typical = $4 + 0
-  mean = $5 + 0
-  if (typical < 0.9 * theory || typical > 1.1 * theory) { print "typical error: " $0; bad = 1 }
-  if (mean * mean > 16 * theory * theory / 1000) { print "mean error: " $0; bad = 1 }
-} END { exit bad || rows != 8 }' default
+# At the fastest pace, the last steps have chances below a float's last place. Fast growth has rare,
+# huge errors, so its typical error is noisier.
+"$PROGRAM" --flash 2 --pace 17000000 --lifetimes 20000 > fastest
+agrees_with_theory fastest 8 20000 0.25
+
+# The most flash is typically off by just 0.13%, so this notices a mean error of 0.04%.
+"$PROGRAM" --flash 4096 --lifetimes 200 --growth 0.00034 > finest
+agrees_with_theory finest 1 200 0.25
 
 # The most flash, at the fastest pace.
 "$PROGRAM" --flash 4096 --pace 17000000 --lifetimes 8 > largest
