@@ -1,9 +1,11 @@
+import ./printed
 import ./trial { Errors, Losses }
 
 const setup = Setup { turns: 15_778_800_000, flash_size: 16, lifetimes: 400, seed: 1 }
 
+// The figures all differ, so that plotting the wrong one shows.
 fn lasting(growth: F64, erasures: F64, typical: F64) -> Trial {
-  errors = Errors { typical, bias: 0.0, worst: typical }
+  errors = Errors { typical, bias: typical / 4.0, worst: 3.0 * typical }
   Trial { growth, mean_erasures: erasures, most_erasures: 100, outcome: :lasted(errors) }
 }
 
@@ -48,6 +50,21 @@ test "any crowd of points keeps the frame straight" (points: List<(u8, u16)>) {
   expect lines.size == 20
   expect lines[1..18].all(line => column_in(line, '┃') == column_in(lines[18], '┚'))
   expect not chart.contains("%0")
+}
+
+test "every trial has a point, and each point and label is a trial's" (points: List<(u8, u16)>) {
+  // Each rate is its own position, so no two labels are alike.
+  figures = points.map(((wear, error)) => (F64(wear) / 2.55, (F64(error) + 1.0) / 1000.0))
+  trials = List.filled_by(figures.size, at => lasting(F64(at), figures[at].0, figures[at].1))
+  chart = printed.Chart.found_in(render(setup, trials))
+  cells = chart.points()
+  expect cells.all(cell => figures.any(((wear, error)) => chart.stands_for(cell, wear, error)))
+
+  for at, (wear, error) in figures {
+    own = cells.filter(cell => chart.stands_for(cell, wear, error))
+    expect not own.is_empty()
+    if chart.has_word("{at}%") { expect own.any(cell => chart.has_label(cell, "{at}%")) }
+  }
 }
 
 test "two labels never run together" {

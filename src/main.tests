@@ -1,5 +1,6 @@
 // These tests run the real main on a simulated machine.
 import server/scenarios { run_command }
+import ./printed
 
 fn with_tool(scene: fn()) { scenarios.run(main, autostart: false, scene) }
 
@@ -23,6 +24,32 @@ test "with no rates named, it finds one that nearly uses up the flash" with scen
     report = run_command("--lifetimes 5").stdout
     expect report.contains("Best: 0.143% is")
     expect report.contains("  5, from year ")
+  })
+}
+
+// No option has its default. The first three rates last, the fourth wears out in some lifetimes,
+// and the last in all of them.
+const slow_wheel = "-f 3 -p 2 -n 100 -s 7 -g 5 -g 1.2 -g 20 -g 0.94 -g 0.5"
+
+fn slow_wheel_trials() -> List<trial.Trial> {
+  setup = Setup { turns: 1_051_920_000, flash_size: 3, lifetimes: 100, seed: 7 }
+  [5.0, 1.2, 20.0, 0.94, 0.5].map(growth => trial.run(setup, growth))
+}
+
+test "the printed chart shows the trials that the options ask for" with scenarios {
+  with_tool(() => {
+    chart = printed.Chart.found_in(run_command(slow_wheel).stdout)
+    expect chart.beside == ["worn out", "× 0.94%", "× 0.5%"]
+    expect chart.points().size == 3
+
+    for tried in slow_wheel_trials()[..3] {
+      :lasted(errors) = tried.outcome else panic("these rates fit in 3 bytes")
+      expect chart.points().any(cell => {
+        chart.stands_for(cell, tried.mean_erasures, errors.typical)
+          and chart.has_label(cell, "{tried.growth}%")
+          and chart.is_beside_curve(cell)
+      })
+    }
   })
 }
 

@@ -1,0 +1,66 @@
+// Reads a printed chart by its axes, as a person would. It shares no code with the chart.
+
+pub data Cell { column: Int, row: Int }
+
+// `rows` is what's inside the frame, and `beside` is the lines to the right of it. `top` and
+// `bottom` are the errors at the ends of the axis, in percent.
+pub data Chart { rows: List<List<Char>>, beside: List<Text>, top: F64, bottom: F64 }
+
+pub fn Chart.found_in(report: Str) -> Chart {
+  var rows = List<List<Char>>(), beside = List<Text>(), ticks = List<F64?>()
+  for line in report.lines() {
+    (framed, some(note)) = line.cut_text("┃") else continue
+    (margin, some(inside)) = framed.cut_text(if framed.contains("┤") { "┤" } else { "│" }) else {
+      panic("a row has no left edge")
+    }
+
+    rows.push(inside.char_list())
+    ticks.push(margin.trim().trim_suffix("%").to_float())
+    if not note.is_blank() { beside.push(note.trim()) }
+  }
+
+  top = ticks[0] else panic("the top row has no tick")
+  bottom = ticks[ticks.size - 1] else panic("the bottom row has no tick")
+  Chart { rows, beside, top, bottom }
+}
+
+pub fn Chart.points(self) -> List<Cell> {
+  var points = List<Cell>()
+  for row, cells in @rows {
+    for column, cell in cells {
+      if cell == '●' { points.push(Cell { column, row }) }
+    }
+  }
+
+  points
+}
+
+// Whether no other cell is nearer to these erasures and this error, which is a fraction.
+pub fn Chart.stands_for(self, cell: Cell, erasures: F64, error: F64) -> Bool {
+  across = erasures / 100.0 * F64(@rows[0].size - 1)
+  height = (100.0 * error / @bottom).log10() / (@top / @bottom).log10()
+  down = (1.0 - height) * F64(@rows.size - 1)
+  (F64(cell.column) - across).abs() < 0.501 and (F64(cell.row) - down).abs() < 0.501
+}
+
+// The characters in a row and its neighbors, up to `reach` columns to each side.
+fn Chart.around(self, cell: Cell, reach: Int) -> List<List<Char>> {
+  @rows[max(cell.row - 1, 0)..min(cell.row + 2, @rows.size)].map(cells => {
+    copy cells[max(cell.column - reach, 0)..min(cell.column + reach + 1, cells.size)]
+  })
+}
+
+fn has_word(rows: [List<Char>], word: Str) -> Bool {
+  rows.any(cells => cells.map(char => "{char}").join("").words().has(word))
+}
+
+pub fn Chart.has_word(self, word: Str) -> Bool { has_word(@rows, word) }
+
+// Whether the label starts or ends within two columns and one row of the cell.
+pub fn Chart.has_label(self, cell: Cell, label: Str) -> Bool {
+  has_word(@around(cell, label.size + 1), label)
+}
+
+pub fn Chart.is_beside_curve(self, cell: Cell) -> Bool {
+  @around(cell, 1).any(cells => cells.any(char => char is '⠁'..='⣿'))
+}
