@@ -53,6 +53,39 @@ test "the printed chart shows the trials that the options ask for" with scenario
   })
 }
 
+// Whether a printed figure, such as "-2.50%", is this number, rounded to so many places.
+fn is_rounded(figure: Str, number: F64, places: Int) -> Bool {
+  figure.trim_suffix("%").to_float() is some(shown)
+    and (shown - number).abs() < 0.501 / 10.0.powi(places)
+}
+
+test "the printed table has those trials' figures, in the order given" with scenarios {
+  with_tool(() => {
+    lines = run_command(slow_wheel).stdout.lines().map(line => line.words().map(word => "{word}"))
+    heading = lines.find_where(words => words.first() == "Growth") else panic("there's no table")
+    trials = slow_wheel_trials()
+    expect lines[heading + 2 + trials.size].is_empty()
+
+    for at, tried in trials {
+      row = lines[heading + 2 + at]
+      expect row[0] == "{tried.growth}%"
+      expect is_rounded(row[1], tried.mean_erasures, 1) and row[2] == "{tried.most_erasures}"
+      match tried.outcome {
+        :lasted(errors) => {
+          expect is_rounded(row[3], 100.0 * errors.typical, 2)
+          expect is_rounded(row[4], 100.0 * errors.bias, 2)
+          expect is_rounded(row[5], 100.0 * errors.worst, 2)
+          expect row[6..] == ["none"]
+        }
+        :wore_out(losses) => {
+          year = 1 + (losses.earliest_turn - 1) / 1_051_920
+          expect row[3..].join(" ") == "- - - {losses.count}, from year {year}"
+        }
+      }
+    }
+  })
+}
+
 test "a number that's out of range is refused" with scenarios {
   (option, value) = each(
     ("--flash", "1"),

@@ -25,11 +25,24 @@ test "the table has errors for a rate that lasted, and losses for one that didn'
     """
 }
 
+test "each error keeps its own sign" {
+  (bias, bias_shown) = each((0.0012, "+0.12%"), (-0.0012, "-0.12%"), (0.0, "+0.00%"))
+  (worst, worst_shown) = each((0.345, "+34.50%"), (-0.345, "-34.50%"))
+  tried = Trial { ..trials[0], outcome: :lasted(Errors { typical: 0.1, bias, worst }) }
+  expect results(30, [tried]).lines()[2].words().list()[4..6] == [bias_shown, worst_shown]
+}
+
+test "the year of wearing out goes by the wheel's own pace" {
+  (pace, year) = each((1, 31), (15, 3), (30, 2), (31, 1), (17_000_000, 1))
+  expect results(pace, trials).ends_with("  1,200, from year {year}\n")
+}
+
 test "the verdict passes over a rate that wore out" {
   expect verdict(trials) == """
     Best: 2% is the slowest growth that never wore out.
     Its tally is typically off by 10.00%, or 100.0 years of turning.
 
     """
+  expect verdict(trials.reversed()) == verdict(trials)
   expect verdict(trials[1..]) == "Every rate wore out. Try faster growth or more flash.\n"
 }
