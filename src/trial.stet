@@ -61,25 +61,95 @@ fn Totals.add(edit self, other: Totals) {
   }
 }
 
+// Each lifetime has its own stream of random numbers, so a rate's result doesn't depend on which
+// other rates are tried.
+fn nth_lifetime(setup: Setup, waits: Waits, index: Int) -> Lifetime {
+  // The claims below go by this function, so it has to pass on a real lifetime, untouched.
+  claim lifetime.live.calls.size == 1
+  claim every lifetime.live(turns, flash_size, _, _) returned life {
+    turns == setup.turns and flash_size == setup.flash_size and life == result
+  }
+
+  var rng = random.stream(setup.seed, index)
+  lifetime.live(setup.turns, setup.flash_size, waits, edit rng)
+}
+
+spec fn worn_out_at(setup: Setup, waits: Waits, index: Int) -> Turns? {
+  nth_lifetime(setup, waits, index).worn_out_at
+}
+
+// Whether these are the losses of the lifetimes in `first..end`: none if they all last, or else how
+// many wear out, and the earliest turn on which one does.
+spec fn are_losses_of(losses: Losses?, setup: Setup, waits: Waits, first: Int, end: Int) -> Bool {
+  count = range_list(first, end).count(index => worn_out_at(setup, waits, index) is not none)
+  match losses {
+    none => count == 0 and every index in first..end { worn_out_at(setup, waits, index) is none }
+    some(found) => found.count == count
+      and (any index in first..end { worn_out_at(setup, waits, index) == found.earliest_turn })
+      and every index in first..end {
+        if worn_out_at(setup, waits, index) is some(turn) { turn >= found.earliest_turn }
+      }
+  }
+}
+
 // This is fixed, so that the sums of floats don't depend on how many cores there are.
 const batch_count = 64
 
-// Each lifetime has its own stream of random numbers, so a rate's result doesn't depend on which
-// other rates are tried.
-pub fn run(setup: Setup, growth: Growth) -> Trial {
-  waits = Waits.new(growth, tally.highest_value(setup.flash_size))
-  totals = parallel.fold(
-    setup.lifetimes,
-    batch_count,
-    Totals {},
-    (edit sum, index) => {
-      var rng = random.stream(setup.seed, index)
-      life = lifetime.live(setup.turns, setup.flash_size, waits, edit rng)
-      sum.add(Totals.of(life, growth, setup.turns))
-    },
-    (edit sum, later) => sum.add(later),
-  )
+// The index of a batch's first lifetime. The last batches may be short, or empty.
+fn batch_start(lifetimes: LifetimeCount, batch: Size) -> Int {
+  Int(min(i128(batch) * lifetimes.ceil_div(batch_count), lifetimes))
+}
 
+fn run_batch(setup: Setup, growth: Growth, waits: Waits, first: Int, end: Int) -> Totals {
+  require 0 <= first <= end
+
+  claim are_losses_of(result.losses, setup, waits, first, end)
+
+  var totals = Totals {}
+  for index in first..end {
+    invariant are_losses_of(totals.losses, setup, waits, first, index)
+
+    totals.add(Totals.of(nth_lifetime(setup, waits, index), growth, setup.turns))
+  }
+
+  totals
+}
+
+fn run_batches(setup: Setup, growth: Growth, waits: Waits) -> Totals {
+  claim are_losses_of(result.losses, setup, waits, 0, setup.lifetimes)
+
+  batches = parallel.filled_by(batch_count, batch => {
+    first = batch_start(setup.lifetimes, batch)
+    run_batch(setup, growth, waits, first, batch_start(setup.lifetimes, batch + 1))
+  })
+
+  var totals = Totals {}
+  for batch, more in batches {
+    invariant are_losses_of(totals.losses, setup, waits, 0, batch_start(setup.lifetimes, batch))
+
+    totals.add(more)
+  }
+
+  totals
+}
+
+fn waits_for(setup: Setup, growth: Growth) -> Waits {
+  Waits.new(growth, tally.highest_value(setup.flash_size))
+}
+
+// Whether every one of the setup's lifetimes lasts, at this growth rate.
+pub spec fn always_lasts(setup: Setup, growth: Growth) -> Bool {
+  every index in 0..setup.lifetimes { worn_out_at(setup, waits_for(setup, growth), index) is none }
+}
+
+pub fn run(setup: Setup, growth: Growth) -> Trial {
+  claim identical(result.growth, growth)
+  claim (result.outcome is :lasted(_)) == always_lasts(setup, growth)
+  claim if result.outcome is :wore_out(losses) {
+    are_losses_of(losses, setup, waits_for(setup, growth), 0, setup.lifetimes)
+  }
+
+  totals = run_batches(setup, growth, waits_for(setup, growth))
   count = F64(setup.lifetimes)
   outcome: Outcome = match totals.losses {
     some(losses) => :wore_out(losses)

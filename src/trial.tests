@@ -29,6 +29,14 @@ test "a trial sums up its lifetimes, taken one at a time" (seed: u64, extra_life
   expect errors.all(e => e.abs() < summary.worst.abs() + 1e-12)
 }
 
+test batch_start {
+  3, 2                => 2
+  3, 63               => 3
+  1000, 1             => 16
+  1000, 64            => 1000
+  Int.max_value(), 64 => Int.max_value()
+}
+
 test "over a millennium, the errors are centered on zero and as large as theory says" {
   growth = each(0.15, 1.0, 4.0)
   :lasted(errors) = run(millennium, growth).outcome else panic("these rates fit in 16 bytes")
