@@ -26,6 +26,34 @@ Options is cli.Cli {
 }
 
 fn main() -> u8 {
+  // The report is about the wheel that was asked for.
+  claim before report.render(pace, setup, _) {
+    any cli.read<Options>(_, _, _, _, _) returned options {
+      pace == options.pace
+        and setup.turns == options.pace * 60 * 24 * 365_250
+        and setup.flash_size == options.flash
+        and setup.lifetimes == options.lifetimes
+        and setup.seed == options.seed
+    }
+  }
+
+  // The rate that's advised is the slowest of which no lifetime wore out.
+  claim before report.render(_, setup, trials) {
+    match trial.best(trials) {
+      some(at) => trial.always_lasts(setup, trials[at].growth) and every other in trials {
+        if other.growth < trials[at].growth { not trial.always_lasts(setup, other.growth) }
+      }
+      none => every tried in trials { not trial.always_lasts(setup, tried.growth) }
+    }
+  }
+
+  // That report is what's printed.
+  claim before io.write_stdout(text) {
+    last report.render returned rendered and text == rendered.bytes
+  }
+
+  claim if result == 0 { io.write_stdout returned _ or cli.report called }
+
   options = cli.read<Options>("prayer-wheel") catch e { return cli.report(e) }
   setup = Setup {
     turns: wheel.lifetime_turns(options.pace),

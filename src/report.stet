@@ -2,11 +2,14 @@
 import unicode
 import ./chart
 import ./flash
+import ./morris { Growth }
 import ./tally
 import ./trial { Setup, Trial }
 import ./wheel { Pace }
 
 pub fn render(pace: Pace, setup: Setup, trials: [Trial]) -> Text {
+  claim result.ends_with(verdict(trials))
+
   [
     introduction(pace, setup),
     chart.render(setup, trials),
@@ -54,15 +57,23 @@ fn results(pace: Pace, trials: [Trial]) -> Text {
 }
 
 fn verdict(trials: [Trial]) -> Text {
-  at = trial.best(trials) else return "Every rate wore out. Try faster growth or more flash.\n"
+  claim match trial.best(trials) {
+    some(at) => result.starts_with(advice(trials[at].growth))
+    none => result == no_advice
+  }
+
+  at = trial.best(trials) else return no_advice
   :lasted(errors) = trials[at].outcome else panic("the best rate is one that lasted")
   years_off = (errors.typical * F64(wheel.years)).to_fixed(1)
-  """
-    Best: {trials[at].growth}% is the slowest growth that never wore out.
-    Its tally is typically off by {percent(errors.typical)}, or {years_off} years of turning.
-
-    """
+  advice(trials[at].growth)
+    + "Its tally is typically off by {percent(errors.typical)}, or {years_off} years of turning.\n"
 }
+
+fn advice(growth: Growth) -> Text {
+  "Best: {growth}% is the slowest growth that never wore out.\n"
+}
+
+const no_advice = "Every rate wore out. Try faster growth or more flash.\n"
 
 fn percent(fraction: F64) -> Text { "{(100.0 * fraction).to_fixed(2)}%" }
 
