@@ -21,8 +21,31 @@ pub fn live(turns: Turns, flash_size: FlashSize, waits: Waits, edit rng: random.
     turn <= turns and result.erasures == 100 and result.value == tally.highest_value(flash_size)
   }
 
+  // Each wait is drawn for the value that's stored, and for just the turns that are left. None is
+  // dropped, so a counter can't seem to last by stopping early.
+  claim before Waits.draw(_, value, turns_left, _) {
+    value == Tally.increment.calls.size
+      and turns_left == turns - Waits.draw.calls.sum(call => (call.result else none) else 0)
+  }
+
+  claim Waits.draw.calls.size == result.value + 1
+  claim (result.worn_out_at is none) == (last Waits.draw returned none)
+  claim if result.worn_out_at is some(turn) {
+    turn == Waits.draw.calls.sum(call => (call.result else none) else 0)
+  }
+
+  // It has one scrap of flash, and reports every erasure of it that wasn't refused.
+  claim flash.Flash.new.calls.size == 1
+  claim result.erasures == flash.Flash.erase.calls.size - Int(result.worn_out_at is not none)
+
   var counter = Tally.new(flash_size), stored = 0, turn = 0, worn_out_at: Turns? = none
   while waits.draw(stored, turns - turn, edit rng) is some(wait) {
+    invariant Waits.draw.calls.size == stored and Tally.increment.calls.size == stored
+    invariant turn == Waits.draw.calls.sum(call => (call.result else none) else 0)
+    invariant flash.Flash.new.calls.size == 1
+    invariant flash.Flash.erase.calls.size == counter.chip.erasures
+    invariant tally.read(counter.chip.bytes) == stored
+
     turn += wait
     counter.increment() catch flash.WornOut(_) {
       worn_out_at = turn

@@ -51,6 +51,16 @@ pub fn Tally.increment(edit self) {
   claim fails == (read((old @chip).bytes) == highest_value(@chip.bytes.size))
   claim @chip.bytes.size == (old @chip).bytes.size
 
+  // It erases only when there's no mark left to clear, and otherwise sets no bit.
+  claim if @chip.erasures == (old @chip).erasures {
+    every at in 0..@chip.bytes.size { (@chip.bytes[at] & ~(old @chip).bytes[at]) == 0 }
+  } else {
+    every at in 1..@chip.bytes.size { (old @chip).bytes[at] == 0 }
+  }
+
+  claim Flash.erase.calls.size == @chip.erasures - (old @chip).erasures + Int(fails)
+  claim Flash.new never called
+
   if @marks + 1 < steps_per_lap(@chip.bytes.size) {
     @chip.program(1 + @marks / 8, ~(u8(1) << (@marks % 8)))
     @marks += 1
