@@ -25,7 +25,8 @@ Options is cli.Cli {
   seed as "-s --seed NUMBER"
 }
 
-fn main() -> u8 {
+// With no clock, file or outside randomness to go by, the same options give the same report.
+fn main() -> u8 uses settings, Console, Exit.quit, Log, Stdout {
   // The report is about the wheel that was asked for.
   claim before report.render(pace, setup, _) {
     any cli.read<Options>(_, _, _, _, _) returned options {

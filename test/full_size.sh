@@ -25,6 +25,9 @@ grep -q '^Best: 0.143% ' default
 grep -q '^0.125% .* 1,000, from year ' default
 agrees_with_theory default 8 1000 0.1
 
+# The default seed gives the very report that README.md shows.
+awk '/^```/ { inside = !inside; next } inside' "$(dirname "$0")/../README.md" | diff - default
+
 # At the fastest pace, the last steps have chances below a float's last place. Fast growth has rare,
 # huge errors, so its typical error is noisier.
 "$PROGRAM" --flash 2 --pace 17000000 --lifetimes 20000 > fastest
