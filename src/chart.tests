@@ -79,6 +79,22 @@ test "worn-out rates that don't fit beside the chart are counted" {
   expect crowded.count("× 0.1%") == 15 and crowded.contains("┃ and 2 more")
 }
 
+test "the worn-out rates that are listed are the first ones given" {
+  chart = printed.Chart.found_in(render(setup, List.filled_by(20, at => worn(F64(at)))))
+  expect chart.beside[1..16] == List.filled_by(15, at => "× {at}%")
+}
+
+test "theory's curve goes by the wheel and the flash" {
+  turns = each(525_960_000, 8_941_320_000_000_000)
+  (flash_size, steps_per_lap, rate) = each((2, 9.0, 0.2), (16, 121.0, 0.01), (4096, 32_761.0, 1e-5))
+  final_value = (F64(turns) * rate).log1p() / rate.log1p()
+  erasures = final_value / steps_per_lap - 0.5
+  predicted = predicted_error(Setup { ..setup, turns, flash_size }, erasures)
+
+  // The curve goes by whole values, so it can be off by one part in the final value.
+  expect (predicted / (100.0 * (rate / 2.0).sqrt()) - 1.0).abs() < 1.0 / final_value
+}
+
 test "theory's curve passes close to what's measured" {
   measured = trial.run(setup, each(3.3, 0.76, 0.19))
   :lasted(errors) = measured.outcome else panic("these rates fit in 16 bytes")

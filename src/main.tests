@@ -27,6 +27,14 @@ test "with no rates named, it finds one that nearly uses up the flash" with scen
   })
 }
 
+test "the rates that it picks suit another flash and pace too" with scenarios {
+  with_tool(() => {
+    report = run_command("--flash 2 --pace 17000000 --lifetimes 5").stdout
+    expect report.contains("Best: 3.88% is")
+    expect report.contains("  5, from year ")
+  })
+}
+
 // No option has its default. The first three rates last, the fourth wears out in some lifetimes,
 // and the last in all of them.
 const slow_wheel = "-f 3 -p 2 -n 100 -s 7 -g 5 -g 1.2 -g 20 -g 0.94 -g 0.5"

@@ -29,6 +29,22 @@ test "a trial sums up its lifetimes, taken one at a time" (seed: u64, extra_life
   expect errors.all(e => e.abs() < summary.worst.abs() + 1e-12)
 }
 
+test "each of many lifetimes has its own random numbers, and a lone loss among them is reported" {
+  // With this many turns, just one counter runs high enough to wear out, and it is late in the
+  // list.
+  setup = Setup { turns: 1370, flash_size: 2, lifetimes: 3000, seed: 1 }
+  waits = Waits.new(0.1, 908)
+  worn_turns = List
+    .filled_by(setup.lifetimes, index => {
+      var rng = random.stream(setup.seed, index)
+      lifetime.live(setup.turns, 2, waits, edit rng).worn_out_at
+    })
+    .filter_map(turn => turn)
+
+  expect worn_turns.size == 1
+  expect run(setup, 0.1).outcome == :wore_out(Losses { count: 1, earliest_turn: worn_turns[0] })
+}
+
 test batch_start {
   3, 2                => 2
   3, 63               => 3
