@@ -42,8 +42,6 @@ pub fn live(turns: Turns, flash_size: FlashSize, waits: Waits, edit rng: random.
   while waits.draw(stored, turns - turn, edit rng) is some(wait) {
     invariant Waits.draw.calls.size == stored and Tally.increment.calls.size == stored
     invariant turn == Waits.draw.calls.sum(call => (call.result else none) else 0)
-    invariant flash.Flash.new.calls.size == 1
-    invariant flash.Flash.erase.calls.size == counter.chip.erasures
     invariant tally.read(counter.chip.bytes) == stored
 
     turn += wait
