@@ -70,13 +70,21 @@ On four cores, the default run takes a quarter of a second. The time grows with 
 - **The flash.** One byte counts the erasures, and each increment clears one bit of the rest. The flash is erased only when none is left. Every increment is written to it, and the final estimate is read from its bytes.
 
 ## What's proved, and what's tested
-Proved, for every size of flash:
+Proved, for every choice of options:
 - Writing to the flash only clears bits. It takes a hundred erasures, and refuses the next without changing.
-- Blank flash reads as 0, and each increment makes it read one more, until an increment is refused. That happens only once all hundred erasures are used, and it leaves the last value readable.
-- A lifetime ends as worn out exactly when an increment was refused, and the value that it reads back is the number of increments that were stored.
-- Of the rates whose summaries say that they lasted, the slowest is chosen as the best. Making those summaries, and printing the choice, are only tested.
+- Blank flash reads as 0, and each increment makes it read one more, until an increment is refused. That happens only once all hundred erasures are used, and it leaves the last value readable. The tally erases only when it has no mark left to clear.
+- A lifetime ends as worn out exactly when an increment was refused. The value that it reads back is the number of increments that were stored, and it reports every erasure of its one scrap of flash.
+- A lifetime draws each wait for the value that's stored and the turns that are left, and goes on until a draw says that the turns have run out, or it wears out. How long those waits are is only tested.
+- A rate's summary says that it lasted exactly when every one of its lifetimes did, through the batches and their merging. Otherwise it has the right number of losses, and the turn of the earliest. The rest of a summary, its errors and erasures, is only tested.
+- The printed report ends by advising the slowest rate tried of which no lifetime wore out, or, if there's none, by saying that every rate wore out. Those lifetimes have the flash, pace and count that were asked for. Which rates are tried, which random numbers each lifetime gets, and the wording of the advice are only tested.
+
+The proofs are about runs that finish without a panic, and rely on the claims of Stet's own libraries. The compiler also checks that the program uses no clock, file or outside source of randomness.
+
+Checked as it runs: the options' ranges, and any index or sum that the compiler couldn't prove safe.
 
 Only tested, with fixed seeds for the statistics:
-- Skipping ahead agrees with tossing a coin on every turn, on runs of up to 1,480 turns, in the final value, the erasures and the turn of wearing out.
-- Estimates average out near the true count, with the spread that theory gives, over a whole millennium.
-- The table's figures, the chart, the default rates, the options' ranges, and that a seed repeats its report.
+- Skipping ahead agrees with tossing a coin on every turn, on runs of up to 1,480 turns, in the final value, the erasures and the turn of wearing out. Over a whole millennium, up to the fastest pace, the final values of two fast-growing counters agree with the exact chances for tossing every turn.
+- Waits and estimates agree to eight digits with the rule for one turn, at six growth rates that reach the fastest pace and the most flash.
+- Estimates average out near the true count, with the spread that theory gives, over a whole millennium: with the defaults, at the fastest pace and on the most flash.
+- The printed chart and table, read back as text, show the trials that the options ask for. The report at the top of this page is the one that the program prints.
+- The default rates, and that a seed repeats its report, on one core or three.
