@@ -61,6 +61,19 @@ test "the printed chart shows the trials that the options ask for" with scenario
   })
 }
 
+test "the labels of rates that are close together name their own points" with scenarios {
+  with_tool(() => {
+    chart = printed.Chart.found_in(run_command("-g 0.15 -g 0.14 -g 0.2").stdout)
+    columns = Map.of_pairs([("0.2%", 43), ("0.15%", 56), ("0.14%", 60)])
+    expect chart.points().map(cell => cell.column) == [43, 56, 60]
+    expect chart.has_word("0.2%")
+
+    for label in chart.labels() {
+      expect chart.point_named_by(label)?.column == columns.get(label.text)
+    }
+  })
+}
+
 // Whether a printed figure, such as "-2.50%", is this number, rounded to so many places.
 fn is_rounded(figure: Str, number: F64, places: Int) -> Bool {
   figure.trim_suffix("%").to_float() is some(shown)

@@ -64,3 +64,34 @@ pub fn Chart.has_label(self, cell: Cell, label: Str) -> Bool {
 pub fn Chart.is_beside_curve(self, cell: Cell) -> Bool {
   @around(cell, 1).any(cells => cells.any(char => char is '⠁'..='⣿'))
 }
+
+// A label, and the cell of its first character.
+pub data Label { text: Text, start: Cell }
+
+pub fn Chart.labels(self) -> List<Label> {
+  var labels = List<Label>()
+  for row, cells in @rows {
+    for end, cell in cells {
+      if cell != '%' { continue }
+      column = 1 + (cells[..end].find_last_where(char => char == ' ') else -1)
+      text = cells[column..=end].map(char => "{char}").join("")
+      labels.push(Label { text, start: Cell { column, row } })
+    }
+  }
+
+  labels
+}
+
+// From the label's nearest character, in columns. A row is about twice as tall as a column is wide.
+fn Label.distance_to(self, cell: Cell) -> F64 {
+  across = cell.column - cell.column.clamp(@start.column, @start.column + @text.size - 1)
+  F64(across).hypot(2.0 * F64(cell.row - @start.row))
+}
+
+// The point that a reader would take a label to name, or none if two are equally near.
+pub fn Chart.point_named_by(self, label: Label) -> Cell? {
+  points = @points()
+  nearest = try points.min_by(cell => label.distance_to(cell))
+  as_near = points.count(cell => label.distance_to(cell) == label.distance_to(nearest))
+  if as_near == 1 { nearest } else { none }
+}
