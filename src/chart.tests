@@ -67,6 +67,26 @@ test "every trial has a point, and each point and label is a trial's" (points: L
   }
 }
 
+test "in any cluster, a label is nearer to its own point than to any other" (
+  corner: u8,
+  offsets: List<(u8, u8)>,
+) {
+  // The points share a patch of about 15 columns and 6 rows, which can be at either edge.
+  figures = offsets.first_items(6).map(((across, up)) => {
+    (F64(corner % 4) * 25.0 + F64(across % 26), 0.03 + F64(up % 32) / 1000.0)
+  })
+
+  // The labels differ in width too.
+  rates = [1.0, 20.0, 0.3, 0.45, 0.555, 0.000_625]
+  trials = List.filled_by(figures.size, at => lasting(rates[at], figures[at].0, figures[at].1))
+  chart = printed.Chart.found_in(render(setup, trials))
+  for label in chart.labels() {
+    at = rates.find_where(rate => "{rate}%" == label.text) else panic("no rate has this label")
+    expect chart.point_named_by(label) is some(cell)
+      and chart.stands_for(cell, figures[at].0, figures[at].1)
+  }
+}
+
 test "two labels never run together" {
   chart = render(setup, [lasting(0.5, 50.0, 0.1), lasting(0.25, F64(each(30..70)), 0.1)])
   expect not chart.contains("%0")
