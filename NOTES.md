@@ -17,4 +17,4 @@
 - A year is 365.25 days, the wheel never rests, and years are counted from 1.
 - Rates are listed in the order given, and a rate's results don't depend on which others are tried.
 - Counters that wear out are a result, so the exit code is still 0. It's 2 for a bad option, and 1 if the report can't be written.
-- A chart label that has no room is left out. The table always has every rate.
+- A chart label is left out if it has no room, or if it would also be beside another point. The table always has every rate.

@@ -13,6 +13,8 @@ const erasures_per_tick = 20
 // `error` is in percent.
 data Point { erasures: F64, error: F64, label: Text }
 
+data Cell { column: Int, row: Int }
+
 // A logarithmic axis, which runs from its first tick to its last.
 data ErrorAxis { ticks: List<F64> }
 
@@ -65,15 +67,12 @@ pub fn render(setup: Setup, trials: [Trial]) -> Text {
   curve_ends = [5, max_erasures].map(erasures => predicted_error(setup, F64(erasures)))
   axis = ErrorAxis.around(points.map(point => point.error) + curve_ends)
   var plot = Canvas.new(last_column + 1, last_row + 1)
-  for point in points {
-    plot.write(column_of(point.erasures), axis.row(point.error), "●")
-  }
+  cells =
+    points.map(point => Cell { column: column_of(point.erasures), row: axis.row(point.error) })
+  for cell in cells { plot.write(cell.column, cell.row, "●") }
 
   add_curve(edit plot, axis, setup)
-
-  for point in points {
-    add_label(edit plot, column_of(point.erasures), axis.row(point.error), point.label)
-  }
+  for at, point in points { add_label(edit plot, point.label, cells[at], cells) }
 
   frame(plot, axis, beyond_the_limit(worn_out))
 }
@@ -104,15 +103,23 @@ fn dot_at(position: F64, dots_per_cell: Size, last_cell: Size) -> Int? {
   ((position + 0.5) * F64(dots_per_cell)).floor().to_int(0, (last_cell + 1) * dots_per_cell - 1)
 }
 
-// Writes the label near its point. If the chart is too crowded there, the table still has it.
-fn add_label(edit plot: Canvas, column: Int, row: Int, label: Str) {
+// Writes the label beside its own point, and beside no other. If the chart is too crowded there,
+// the table still has it.
+fn add_label(edit plot: Canvas, label: Str, own: Cell, points: [Cell]) {
+  Cell { column, row } = own
   left = column + 1 - label.size
   for (start, line) in [(column, row - 1), (left, row - 1), (column + 2, row), (left, row + 1)] {
-    if plot.has_room(start, line, label.size) {
-      plot.write(start, line, label)
-      return
-    }
+    if not plot.has_room(start, line, label.size) { continue }
+    if points.any(point => point != own and point.is_beside(start, line, label.size)) { continue }
+
+    plot.write(start, line, label)
+    return
   }
+}
+
+// Whether a word this wide, written here, would be within one row and two columns of the cell.
+fn Cell.is_beside(self, column: Int, row: Int, width: Size) -> Bool {
+  (@row - row).abs() <= 1 and column - 2 <= @column < column + width + 2
 }
 
 // The lines to the right of the plot, from the top down.
