@@ -4,7 +4,7 @@ import ./flash { FlashSize }
 import ./ladder
 import ./morris { Growth }
 import ./report
-import ./trial { LifetimeCount, Setup }
+import ./trial { LifetimeCount, Setup, Trial }
 import ./wheel { Pace }
 
 // Counts a thousand years of prayer wheel turns with Morris counters, on flash that survives a
@@ -25,6 +25,11 @@ Options is cli.Cli {
   seed as "-s --seed NUMBER"
 }
 
+spec fn are_trials_of(trials: [Trial], rates: [Growth]) -> Bool {
+  trials.size == rates.size
+    and every at in 0..rates.size { identical(trials[at].growth, rates[at]) }
+}
+
 // With no clock, file or outside randomness to go by, the same options give the same report.
 fn main() -> u8 uses settings, Console, Exit.quit, Log, Stdout {
   // The report is about the wheel that was asked for.
@@ -35,6 +40,13 @@ fn main() -> u8 uses settings, Console, Exit.quit, Log, Stdout {
         and setup.flash_size == options.flash
         and setup.lifetimes == options.lifetimes
         and setup.seed == options.seed
+    }
+  }
+
+  // If rates were named, it has just those, in their order.
+  claim before report.render(_, _, trials) {
+    any cli.read<Options>(_, _, _, _, _) returned options {
+      options.growth.is_empty() or are_trials_of(trials, options.growth)
     }
   }
 
