@@ -65,7 +65,17 @@ fn main() -> u8 uses settings, Console, Exit.quit, Log, Stdout {
     last report.render returned rendered and text == rendered.bytes
   }
 
+  // Valid options always lead to it, and it's all that they print. Only a failed write is an error.
+  claim cli.read<Options> called
+  claim if cli.read<Options> returned _ {
+    io.write_stdout.calls.size == 1 and (result == 0) == (io.write_stdout returned _)
+  }
+
   claim if result == 0 { io.write_stdout returned _ or cli.report called }
+  claim never uses Stdout except [cli.read, cli.report, io.write_stdout]
+
+  // The arguments are all that it reads, so no variable can change the report.
+  claim never uses settings except [cli.read]
 
   options = cli.read<Options>("prayer-wheel") catch e { return cli.report(e) }
   setup = Setup {
