@@ -21,10 +21,11 @@ pub fn live(turns: Turns, flash_size: FlashSize, waits: Waits, edit rng: random.
     turn <= turns and result.erasures == 100 and result.value == tally.highest_value(flash_size)
   }
 
-  // Each wait is drawn for the value that's stored, and for just the turns that are left. None is
-  // dropped, so a counter can't seem to last by stopping early.
-  claim before Waits.draw(_, value, turns_left, _) {
-    value == Tally.increment.calls.size
+  // Each wait is drawn from `waits`, for the value that's stored and just the turns that are left.
+  // None is dropped, so a counter can't seem to last by stopping early.
+  claim before Waits.draw(source, value, turns_left, _) {
+    identical(source, waits)
+      and value == Tally.increment.calls.size
       and turns_left == turns - Waits.draw.calls.sum(call => (call.result else none) else 0)
   }
 

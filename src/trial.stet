@@ -66,8 +66,11 @@ fn Totals.add(edit self, other: Totals) {
 fn nth_lifetime(setup: Setup, waits: Waits, index: Int) -> Lifetime {
   // The claims below go by this function, so it has to pass on a real lifetime, untouched.
   claim lifetime.live.calls.size == 1
-  claim every lifetime.live(turns, flash_size, _, _) returned life {
-    turns == setup.turns and flash_size == setup.flash_size and life == result
+  claim every lifetime.live(turns, flash_size, used, _) returned life {
+    turns == setup.turns
+      and flash_size == setup.flash_size
+      and identical(used, waits)
+      and life == result
   }
 
   var rng = random.stream(setup.seed, index)
@@ -134,6 +137,11 @@ fn run_batches(setup: Setup, growth: Growth, waits: Waits) -> Totals {
 }
 
 fn waits_for(setup: Setup, growth: Growth) -> Waits {
+  // The claims go by this function too, so its waits have to be this rate's.
+  claim last Waits.new(rate, _) returned made
+    and identical(rate, growth)
+    and identical(made, result)
+
   Waits.new(growth, tally.highest_value(setup.flash_size))
 }
 
