@@ -46,3 +46,18 @@ test "the verdict passes over a rate that wore out" {
   expect verdict(trials.reversed()) == verdict(trials)
   expect verdict(trials[1..]) == "Every rate wore out. Try faster growth or more flash.\n"
 }
+
+test "a row says none only if no lifetime wore out, and otherwise how many did" (counts: List<u8>) {
+  // A count of 0 stands for a rate that lasted.
+  mixed = counts.map(count => {
+    if count == 0 { return trials[0] }
+    Trial { ..trials[1], outcome: :wore_out(Losses { count, earliest_turn: 1 }) }
+  })
+
+  rows = results(30, mixed).lines()
+  expect rows.size == 2 + counts.size
+  for at, count in counts {
+    shown = rows[2 + at].words().list()[6..].join(" ")
+    expect shown == if count == 0 { "none" } else { "{count}, from year 1" }
+  }
+}
