@@ -1,4 +1,4 @@
-// Keeps a rising number on flash, with as few erasures as it can.
+// Keeps a rising number on flash, erasing only when it has run out of marks.
 //
 // Byte 0 holds the number of finished laps, inverted so that blank flash reads as zero. Each bit of
 // the other bytes is a mark, and adding one clears the next of them. When no mark is left, adding
