@@ -125,3 +125,12 @@ test "a number that's out of range is refused" with scenarios {
     expect result.stderr.contains(option)
   })
 }
+
+test "growth above 1000 refuses the whole run, and the message gives the range" with scenarios {
+  options = each("-g 1e9", "-g 1 -g 1000.5", "-g 1000.0000000000001 -g 1", "-g 1e308")
+  with_tool(() => {
+    result = run_command(options)
+    expect result.exit_code == 2 and result.stdout == ""
+    expect result.stderr == "prayer-wheel: --growth: must be from 0 to 1000 (see --help)\n"
+  })
+}
