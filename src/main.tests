@@ -134,3 +134,18 @@ test "growth above 1000 refuses the whole run, and the message gives the range" 
     expect result.stderr == "prayer-wheel: --growth: must be from 0 to 1000 (see --help)\n"
   })
 }
+
+test "any rate from 0 to 1000 is reported, and any other is refused" (
+  distance: F64,
+  from_limit: Bool,
+) with scenarios {
+  growth = if from_limit { 1000.0 + distance } else { distance }
+  with_tool(() => {
+    result = run_command("-f 2 -n 1 -g 5 --growth={growth}")
+    if 0.0 <= growth <= 1000.0 {
+      expect result.exit_code == 0 and result.stdout.words().has("{growth}%")
+    } else {
+      expect result.exit_code == 2 and result.stdout == "" and result.stderr.contains("--growth")
+    }
+  })
+}

@@ -6,6 +6,10 @@ import ./lifetime { Lifetime, Turns }
 import ./morris { Growth, Waits }
 import ./tally
 
+// A rate that may be tried and reported. With faster growth, the average rests on overcounts too
+// rare for a trial to meet. Theory's curve does go beyond this, so `Growth` itself has no limit.
+pub type UsableGrowth = F64 where 0.0 <= it <= 1000.0, "must be from 0 to 1000"
+
 pub type LifetimeCount = Int where it >= 1, "must be 1 or more"
 
 // What the trials of all the growth rates have in common.
@@ -21,7 +25,12 @@ pub data Losses { count: Int, earliest_turn: Turns }
 // low, so theirs would mislead.
 pub type Outcome = lasted(Errors) | wore_out(Losses)
 
-pub data Trial { growth: Growth, mean_erasures: F64, most_erasures: Erasures, outcome: Outcome }
+pub data Trial {
+  growth: UsableGrowth,
+  mean_erasures: F64,
+  most_erasures: Erasures,
+  outcome: Outcome,
+}
 
 type Totals {
   erasures: Int = 0,
@@ -150,7 +159,7 @@ pub spec fn always_lasts(setup: Setup, growth: Growth) -> Bool {
   every index in 0..setup.lifetimes { worn_out_at(setup, waits_for(setup, growth), index) is none }
 }
 
-pub fn run(setup: Setup, growth: Growth) -> Trial {
+pub fn run(setup: Setup, growth: UsableGrowth) -> Trial {
   claim identical(result.growth, growth)
   claim (result.outcome is :lasted(_)) == always_lasts(setup, growth)
   claim if result.outcome is :wore_out(losses) {

@@ -63,6 +63,16 @@ test "over a millennium, the errors are centered on zero and as large as theory 
   expect (errors.typical / expected - 1.0).abs() < 0.15
 }
 
+test "estimates average out near the true count, right up to the limit on growth" {
+  growth = each(100.0, 300.0, 760.0, 1000.0)
+  turns = each(525_960_000, 15_778_800_000, 8_941_320_000_000_000)
+  setup = Setup { turns, flash_size: 2, lifetimes: 10_000, seed: 1 }
+  :lasted(errors) = run(setup, growth).outcome else panic("these rates fit in 2 bytes")
+
+  // This is four standard errors, which is 9% at the fastest growth.
+  expect errors.bias.abs() < 0.04 * (growth / 200.0).sqrt()
+}
+
 test "a seed repeats its results, and another seed doesn't" {
   expect run(millennium, 5.0) == run(millennium, 5.0)
   expect run(millennium, 5.0) != run(Setup { ..millennium, seed: 2 }, 5.0)
