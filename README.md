@@ -48,12 +48,12 @@ Best: 0.143% is the slowest growth that never wore out.
 Its tally is typically off by 2.60%, or 26.0 years of turning.
 ```
 
-Errors compare the final estimate with the true count. The typical error is their root mean square, and the mean error keeps their signs, so it's near zero. A rate that wore out in any lifetime has no errors shown, since its survivors are just the counters that ran low. Its row says how many wore out, and the year of the first. "Never wore out" means in the lifetimes that were tried, so run more of them before you trust a rate whose most erasures is 100. Growth far above 100% needs more of them too, since its rare, huge overcounts are what bring the average back to the true count.
+Errors compare the final estimate with the true count. The typical error is their root mean square, and the mean error keeps their signs, so it's near zero. A rate that wore out in any lifetime has no errors shown, since its survivors are just the counters that ran low. Its row says how many wore out, and the year of the first. "Never wore out" means in the lifetimes that were tried, so run more of them before you trust a rate whose most erasures is 100. Growth far above 100% needs more of them too, since its rare, huge overcounts are what bring the average back to the true count. That's why a rate above 1000% is refused.
 
 ## Options
 | Option | Default | Meaning |
 |-|-|-|
-| `-g`, `--growth PERCENT` | ten rates that suit the flash and pace | A rate to try, which can be repeated. 0 counts exactly, and 100 is Morris's doubling counter |
+| `-g`, `--growth PERCENT` | ten rates that suit the flash and pace | A rate to try, from 0 to 1000, which can be repeated. 0 counts exactly, and 100 is Morris's doubling counter |
 | `-f`, `--flash BYTES` | 16 | The size of the flash, from 2 to 4096 |
 | `-p`, `--pace TURNS` | 30 | Turns per minute, from 1 to 17,000,000 |
 | `-n`, `--lifetimes COUNT` | 1000 | Lifetimes at each rate |

@@ -3,6 +3,7 @@ import ./flash { FlashSize }
 import ./lifetime { Turns }
 import ./morris { Growth }
 import ./tally
+import ./trial { UsableGrowth }
 
 // A rate that's expected to use up this `percent` of the flash's life, rounded to so many digits.
 data Rung { percent: Int, digits: Int }
@@ -22,7 +23,8 @@ const rungs = [
   Rung { percent: 110, digits: 3 },
 ]
 
-pub fn growth_rates(turns: Turns, flash_size: FlashSize) -> List<Growth> {
+// The fastest that this ever gives is 760%, for the least flash and the most turns.
+pub fn growth_rates(turns: Turns, flash_size: FlashSize) -> List<UsableGrowth> {
   rungs.map(rung => {
     final_value = tally.highest_value(flash_size) * rung.percent / 100
     rounded(morris.growth_to_reach(final_value, turns), rung.digits)

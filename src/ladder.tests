@@ -20,3 +20,13 @@ test "the rates run from barely wearing the flash to wearing it out" {
   expect trials[7].mean_erasures > 95.0 and trials[7].outcome is :lasted(_)
   expect trials[9].outcome is :wore_out(losses) and losses.count == 10
 }
+
+test "no wheel gets a faster rate than the least flash does at the fastest pace" (
+  pace: wheel.Pace,
+  flash_size: FlashSize,
+) {
+  rates = growth_rates(wheel.lifetime_turns(pace), flash_size)
+  expect rates.size == 10 and rates.all(rate => rate <= 760.0)
+}
+
+expect growth_rates(wheel.lifetime_turns(17_000_000), 2)[0] == 760.0

@@ -2,15 +2,14 @@ import cli
 import io
 import ./flash { FlashSize }
 import ./ladder
-import ./morris { Growth }
 import ./report
-import ./trial { LifetimeCount, Setup, Trial }
+import ./trial { LifetimeCount, Setup, Trial, UsableGrowth }
 import ./wheel { Pace }
 
 // Counts a thousand years of prayer wheel turns with Morris counters, on flash that survives a
 // hundred erasures, and charts their error against their wear.
 data Options {
-  growth: List<Growth>,             // a growth rate to try, in place of the usual ten
+  growth: List<UsableGrowth>,       // a growth rate to try, in place of the usual ten
   flash: FlashSize = 16,            // the size of the flash
   pace: Pace = 30,                  // turns per minute
   lifetimes: LifetimeCount = 1000,  // lifetimes to simulate at each rate
@@ -25,7 +24,7 @@ Options is cli.Cli {
   seed as "-s --seed NUMBER"
 }
 
-spec fn are_trials_of(trials: [Trial], rates: [Growth]) -> Bool {
+spec fn are_trials_of(trials: [Trial], rates: [UsableGrowth]) -> Bool {
   trials.size == rates.size
     and every at in 0..rates.size { identical(trials[at].growth, rates[at]) }
 }

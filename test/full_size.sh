@@ -44,6 +44,6 @@ grep -q '^Best: ' largest
 grep -q ' 8, from year ' largest
 
 # The extremes of growth, on the least flash.
-"$PROGRAM" --flash 2 --pace 1 --lifetimes 1 -g 1e308 -g 5e-324 > extremes
-grep -q '^Best: 1e+308% ' extremes
+"$PROGRAM" --flash 2 --pace 1 --lifetimes 1 -g 1000 -g 5e-324 > extremes
+grep -q '^Best: 1000% ' extremes
 grep -q ' 1, from year 1$' extremes
