@@ -67,7 +67,7 @@ On four cores, the default run takes a quarter of a second. The time grows with 
 ## How it works
 - **The counter.** With a growth rate of a, a counter that holds c goes up on each turn with probability (1 + a)^-c, and stands for ((1 + a)^c - 1) / a turns. In theory, that's typically off by √(a / 2) of the count.
 - **Skipping ahead.** The wait for the next increment is geometric, so it's drawn directly. A lifetime takes thousands of steps in place of billions.
-- **The flash.** One byte counts the erasures, and each increment clears one bit of the rest. The flash is erased only when none is left. Every increment is written to it, and the final estimate is read from its bytes.
+- **The flash.** One byte counts the erasures, and each increment clears one bit of the rest. The flash is erased only when none is left. Every increment is written to it, and the final estimate is read from its bytes. Power cuts aren't simulated. The scrap is one erase block, so a cut just after an erasure would lose a real wheel's tally.
 
 ## What's proved, and what's tested
 Proved, for every choice of options:
