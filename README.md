@@ -48,7 +48,13 @@ Best: 0.143% is the slowest growth that never wore out.
 Its tally is typically off by 2.60%, or 26.0 years of turning.
 ```
 
-Errors compare the final estimate with the true count. The typical error is their root mean square, and the mean error keeps their signs, so it's near zero. A rate that wore out in any lifetime has no errors shown, since its survivors are just the counters that ran low. Its row says how many wore out, and the year of the first. "Never wore out" means in the lifetimes that were tried, so run more of them before you trust a rate whose most erasures is 100. Growth far above 100% needs more of them too, since its rare, huge overcounts are what bring the average back to the true count. That's why a rate above 1000% is refused.
+Errors compare the final estimate with the true count. The typical error is their root mean square, and the mean error keeps their signs, so it's near zero. A rate that wore out in any lifetime has no errors shown, since its survivors are just the counters that ran low. Its row says how many wore out, and the year of the first.
+
+"Never wore out" means in the lifetimes that were tried. If the advised rate's most erasures is 100, the report ends with one more line:
+
+    Caution: it reached the last erasure, so another lifetime could wear out.
+
+This is a simple rule that goes by the lifetimes tried, so with very few of them its absence promises little. Run more lifetimes before you trust a rate near the edge. Growth far above 100% needs more of them too, since its rare, huge overcounts are what bring the average back to the true count. That's why a rate above 1000% is refused.
 
 ## Options
 | Option | Default | Meaning |

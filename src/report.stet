@@ -65,14 +65,16 @@ fn verdict(trials: [Trial]) -> Text {
   at = trial.best(trials) else return no_advice
   :lasted(errors) = trials[at].outcome else panic("the best rate is one that lasted")
   years_off = (errors.typical * F64(wheel.years)).to_fixed(1)
-  advice(trials[at].growth)
+  text = advice(trials[at].growth)
     + "Its tally is typically off by {percent(errors.typical)}, or {years_off} years of turning.\n"
+  if trials[at].most_erasures == flash.max_erasures { text + caution } else { text }
 }
 
 fn advice(growth: Growth) -> Text {
   "Best: {growth}% is the slowest growth that never wore out.\n"
 }
 
+const caution = "Caution: it reached the last erasure, so another lifetime could wear out.\n"
 const no_advice = "Every rate wore out. Try faster growth or more flash.\n"
 
 fn percent(fraction: F64) -> Text { "{(100.0 * fraction).to_fixed(2)}%" }

@@ -47,6 +47,20 @@ test "the verdict passes over a rate that wore out" {
   expect verdict(trials[1..]) == "Every rate wore out. Try faster growth or more flash.\n"
 }
 
+test "there's a caution only if the advised rate's own row has 100 erasures" {
+  advised = Trial { ..trials[0], most_erasures: each(0, 99, 100) }
+  faster = Trial { ..trials[0], growth: 3.0, most_erasures: each(99, 100) }
+  worn = trials[1]
+  lines = verdict(each([advised, faster, worn], [worn, faster, advised])).lines()
+  expect lines[1].starts_with("Its tally is typically off by ")
+  if advised.most_erasures == 100 {
+    expect lines[2..]
+      == ["Caution: it reached the last erasure, so another lifetime could wear out."]
+  } else {
+    expect lines.size == 2
+  }
+}
+
 test "a row says none only if no lifetime wore out, and otherwise how many did" (counts: List<u8>) {
   // A count of 0 stands for a rate that lasted.
   mixed = counts.map(count => {
