@@ -10,7 +10,7 @@ Wheel  30 turns a minute for 1,000 years: 15,778,800,000 turns
 Flash  16 bytes and 100 erasures: enough to count to 12,220
 Trial  1,000 lifetimes at each growth rate, from seed 108
 
-Typical error     ● a growth rate, as measured     ⠤⠤ theory
+Typical error     ● a growth rate, as measured     ★ the best     ⠤⠤ theory
 30% ┤⢰                                                            ┃ worn out
     │ ⡇                                                           ┃ × 0.138%
 20% ┤ ● 9%                                                        ┃ × 0.125%
@@ -25,7 +25,7 @@ Typical error     ● a growth rate, as measured     ⠤⠤ theory
  5% ┤                 ⠈⠉⠓⠲●⢤⣀⡀        0.26%                       ┃
     │                        ⠉⠉⠓⠒⠲⠤⢤⣀⣀●           0.19%           ┃
     │                                 ⠈⠉⠉⠓⠒⠒⠦⠤⠤⢄⣀⣀●       0.143%  ┃
- 3% ┤                                              ⠉⠉⠉⠙⠒⠒⠒⠲⠤⠤⠤⠤●⣀⣀┃
+ 3% ┤                                              ⠉⠉⠉⠙⠒⠒⠒⠲⠤⠤⠤⠤★⣀⣀┃
     │                                                             ┃
  2% ┤                                                             ┃
     └┬───────────┬───────────┬───────────┬───────────┬───────────┬┚
@@ -47,6 +47,8 @@ Growth      Mean      Most  Typical    Mean    Worst  Lifetimes
 Best: 0.143% is the slowest growth that never wore out.
 Its tally is typically off by 2.60%, or 26.0 years of turning.
 ```
+
+The star is the advised rate's point, even where other rates share its cell. If every rate wore out, the plot has no star.
 
 Errors compare the final estimate with the true count. The typical error is their root mean square, and the mean error keeps their signs, so it's near zero. A rate that wore out in any lifetime has no errors shown, since its survivors are just the counters that ran low. Its row says how many wore out, and the year of the first.
 

@@ -11,7 +11,7 @@ const last_row = 16
 const erasures_per_tick = 20
 
 // `error` is in percent.
-data Point { erasures: F64, error: F64, label: Text }
+data Point { erasures: F64, error: F64, label: Text, is_best: Bool }
 
 data Cell { column: Int, row: Int }
 
@@ -53,12 +53,17 @@ fn column_of(erasures: F64) -> Int {
 }
 
 pub fn render(setup: Setup, trials: [Trial]) -> Text {
+  best = trial.best(trials)
   var points = List<Point>(), worn_out = List<Text>()
-  for tried in trials {
+  for at, tried in trials {
     label = "{tried.growth}%"
     match tried.outcome {
-      :lasted(errors) =>
-        points.push(Point { erasures: tried.mean_erasures, error: 100.0 * errors.typical, label })
+      :lasted(errors) => points.push(Point {
+        erasures: tried.mean_erasures,
+        error: 100.0 * errors.typical,
+        label,
+        is_best: at == best,
+      })
       :wore_out(_) => worn_out.push(label)
     }
   }
@@ -70,6 +75,11 @@ pub fn render(setup: Setup, trials: [Trial]) -> Text {
   cells =
     points.map(point => Cell { column: column_of(point.erasures), row: axis.row(point.error) })
   for cell in cells { plot.write(cell.column, cell.row, "●") }
+
+  // The star comes after the dots, so that no rate that shares its cell can hide it.
+  if points.find_where(point => point.is_best) is some(at) {
+    plot.write(cells[at].column, cells[at].row, "★")
+  }
 
   add_curve(edit plot, axis, setup)
   for at, point in points { add_label(edit plot, point.label, cells[at], cells) }
@@ -133,7 +143,7 @@ fn beyond_the_limit(labels: [Text]) -> List<Text> {
 
 fn frame(plot: Canvas, axis: ErrorAxis, notes: [Text]) -> Text {
   margin = axis.ticks.map(error => "{error}% ".size).max() else panic("an axis has ticks")
-  var out = "Typical error     ● a growth rate, as measured     ⠤⠤ theory\n"
+  var out = "Typical error     ● a growth rate, as measured     ★ the best     ⠤⠤ theory\n"
   for row in 0..=last_row {
     tick = axis.ticks.first_where(error => axis.row(error) == row)
     left = if tick is some(error) { "{error}% ┤" } else { "│" }

@@ -25,7 +25,7 @@ test "a point is level with its error, and above its erasures" {
   high = lines.first_where(line => line.trim().starts_with("10% ┤")) else panic("no 10%")
   low = lines.first_where(line => line.trim().starts_with("5% ┤")) else panic("no 5%")
   expect column_in(high, '●') == ticks[1]
-  expect column_in(low, '●') == ticks[4]
+  expect column_in(low, '★') == ticks[4]
   expect lines[1].ends_with("┃ worn out") and lines[2].ends_with("┃ × 0.1%")
 }
 
@@ -39,7 +39,8 @@ test "the axis is logarithmic, and no longer than it has to be" {
 test "a lone point is drawn inside the frame, wherever it is" {
   error = each(0.0, 1e-16, 0.000_004, 0.01, 0.05, 1.0, 3000.0)
   lines = render(setup, [lasting(1.0, each(0.0, 50.0, 100.0), error)]).lines()
-  expect lines[1..18].count(line => line.contains("●")) == 1
+  expect lines[1..18].count(line => line.contains("★")) == 1
+  expect not lines[1..18].any(line => line.contains("●"))
   expect lines[1..18].all(line => column_in(line, '┃') == column_in(lines[18], '┚'))
 }
 
@@ -87,6 +88,30 @@ test "in any cluster, a label is nearer to its own point than to any other" (
   }
 }
 
+test "just the slowest rate that lasted has a star" (picks: List<(u8, u8, Bool)>) {
+  // There are few rates and few places, so rates often tie, and points often share a cell.
+  trials = picks.map(((rate, place, lasted)) => {
+    growth = F64(rate % 16)
+    if not lasted { return worn(growth) }
+    lasting(growth, [0.0, 98.0, 99.5, 100.0][place % 4], [0.03, 0.034, 2.0][place % 3])
+  })
+
+  chart = printed.Chart.found_in(render(setup, trials))
+  survivors = trials.filter(tried => tried.outcome is :lasted(_))
+  slowest = survivors.min_by(tried => tried.growth) else {
+    expect chart.stars().is_empty()
+    return
+  }
+
+  :lasted(errors) = slowest.outcome else panic("it's a survivor")
+  expect chart.stars() is [star] and chart.stands_for(star, slowest.mean_erasures, errors.typical)
+}
+
+test "the first line explains the star, even if the plot has none" {
+  expect render(setup, [each(lasting(2.0, 20.0, 0.1), worn(0.1))]).lines()[0]
+    == "Typical error     ● a growth rate, as measured     ★ the best     ⠤⠤ theory"
+}
+
 test "two labels never run together" {
   chart = render(setup, [lasting(0.5, 50.0, 0.1), lasting(0.25, F64(each(30..70)), 0.1)])
   expect not chart.contains("%0")
@@ -124,8 +149,8 @@ test "theory's curve passes close to what's measured" {
 test "the curve runs into a point that agrees with theory" {
   chart = render(setup, [lasting(0.25, 60.0, predicted_error(setup, 60.0) / 100.0)])
   lines = chart.lines()
-  line = lines[1..].first_where(line => line.contains("●")) else panic("there's no point")
-  column = column_in(line, '●') else panic("there's no point")
+  line = lines[1..].first_where(line => line.contains("★")) else panic("there's no point")
+  column = column_in(line, '★') else panic("there's no point")
   cells = line.char_list()
   expect cells[column - 1] is '⠁'..='⣿' or cells[column + 1] is '⠁'..='⣿'
 }

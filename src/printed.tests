@@ -24,11 +24,15 @@ pub fn Chart.found_in(report: Str) -> Chart {
   Chart { rows, beside, top, bottom }
 }
 
-pub fn Chart.points(self) -> List<Cell> {
+pub fn Chart.points(self) -> List<Cell> { @marked_with(['●', '★']) }
+
+pub fn Chart.stars(self) -> List<Cell> { @marked_with(['★']) }
+
+fn Chart.marked_with(self, marks: [Char]) -> List<Cell> {
   var points = List<Cell>()
   for row, cells in @rows {
     for column, cell in cells {
-      if cell == '●' { points.push(Cell { column, row }) }
+      if marks.has(cell) { points.push(Cell { column, row }) }
     }
   }
 
