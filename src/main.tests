@@ -149,3 +149,246 @@ test "any rate from 0 to 1000 is reported, and any other is refused" (
     }
   })
 }
+
+// The rest of these tests compare whole reports, character for character.
+fn expect_report(options: Str, expected: Str) {
+  result = run_command(options)
+  expect result.exit_code == 0 and result.stderr == ""
+  expect result.stdout == expected
+}
+
+test "growth of exactly 1000 is accepted" with scenarios {
+  expected = """
+    Wheel  30 turns a minute for 1,000 years: 15,778,800,000 turns
+    Flash  16 bytes and 100 erasures: enough to count to 12,220
+    Trial  1,000 lifetimes at each growth rate, from seed 108
+
+    Typical error     ● a growth rate, as measured     ★ the best     ⠤⠤ theory
+    300% ┤1000%                                                        ┃ worn out
+    200% ┤★                                                            ┃
+         │                                                             ┃
+         │                                                             ┃
+    100% ┤                                                             ┃
+         │                                                             ┃
+     50% ┤⠰                                                            ┃
+     30% ┤⢸                                                            ┃
+         │⠈⡇                                                           ┃
+     20% ┤ ⠸⡄                                                          ┃
+         │  ⠙⢦⡀                                                        ┃
+     10% ┤    ⠙⠲⣄⡀                                                     ┃
+         │       ⠉⠑⠲⠤⣄⣀⡀                                               ┃
+      5% ┤             ⠉⠉⠓⠒⠲⠤⠤⣄⣀⣀⡀                                     ┃
+         │                       ⠈⠉⠉⠉⠓⠒⠒⠒⠦⠤⠤⠤⠤⣄⣀⣀⣀⣀⣀⡀                  ┃
+      3% ┤                                          ⠉⠉⠉⠉⠉⠉⠙⠒⠒⠒⠒⠒⠒⠒⠢⠤⠤⠤⠤┃
+      2% ┤                                                             ┃
+         └┬───────────┬───────────┬───────────┬───────────┬───────────┬┚
+          0          20          40          60          80          100 erasures
+
+    Growth      Mean      Most  Typical    Mean      Worst  Lifetimes
+      rate  erasures  erasures    error   error      error  worn out
+     1000%       0.0         0  214.45%  +1.24%  +1889.02%  none
+
+    Best: 1000% is the slowest growth that never wore out.
+    Its tally is typically off by 214.45%, or 2144.5 years of turning.
+
+    """
+  with_tool(() => expect_report("-g 1000", expected))
+}
+
+test "advice with no margin ends with a caution" with scenarios {
+  expected = """
+    Wheel  30 turns a minute for 1,000 years: 15,778,800,000 turns
+    Flash  16 bytes and 100 erasures: enough to count to 12,220
+    Trial  100 lifetimes at each growth rate, from seed 108
+
+    Typical error     ● a growth rate, as measured     ★ the best     ⠤⠤ theory
+    20% ┤ ⢱                                                           ┃ worn out
+        │ ⠘⡄                                                          ┃
+        │  ⢳                                                          ┃
+        │  ⠈⣇                                                         ┃
+        │   ⠘⣆                                                        ┃
+    10% ┤    ⠈⢧⡀                                                      ┃
+        │      ⠙⣄                                                     ┃
+        │       ⠈⠑⢦⡀                                                  ┃
+        │          ⠉⠳⢤⡀                                               ┃
+        │             ⠈⠓⠦⢄⣀                                           ┃
+     5% ┤                 ⠈⠙⠒⠦⢤⣀⡀                                     ┃
+        │                       ⠉⠙⠒⠦⠤⣄⣀⡀                              ┃
+        │                              ⠉⠉⠓⠒⠲⠤⠤⣀⣀⣀                     ┃
+     3% ┤                                       ⠈⠉⠉⠓⠒⠒⠦⠤⠤⣄⣀⣀⣀   0.139%┃
+        │                                                   ⠈⠉⠉⠉⠓⠒⠒⠒⠦★┃
+        │                                                             ┃
+     2% ┤                                                             ┃
+        └┬───────────┬───────────┬───────────┬───────────┬───────────┬┚
+         0          20          40          60          80          100 erasures
+
+    Growth      Mean      Most  Typical    Mean   Worst  Lifetimes
+      rate  erasures  erasures    error   error   error  worn out
+    0.139%     100.0       100    2.55%  +0.11%  +6.71%  none
+
+    Best: 0.139% is the slowest growth that never wore out.
+    Its tally is typically off by 2.55%, or 25.5 years of turning.
+    Caution: it reached the last erasure, so another lifetime could wear out.
+
+    """
+  with_tool(() => expect_report("-g 0.139 -n 100", expected))
+}
+
+test "the star finds the best rate where no label has room" with scenarios {
+  expected = """
+    Wheel  30 turns a minute for 1,000 years: 15,778,800,000 turns
+    Flash  16 bytes and 100 erasures: enough to count to 12,220
+    Trial  1,000 lifetimes at each growth rate, from seed 108
+
+    Typical error     ● a growth rate, as measured     ★ the best     ⠤⠤ theory
+    20% ┤ ⢱                                                           ┃ worn out
+        │ ⠘⡄                                                          ┃
+        │  ⢳                                                          ┃
+        │  ⠈⣇                                                         ┃
+        │   ⠘⣆                                                        ┃
+    10% ┤    ⠈⢧⡀                                                      ┃
+        │      ⠙⣄                                                     ┃
+        │       ⠈⠑⢦⡀                                                  ┃
+        │          ⠉⠳⢤⡀                                               ┃
+        │             ⠈⠓⠦⢄⣀                                           ┃
+     5% ┤                 ⠈⠙⠒⠦⢤⣀⡀                                     ┃
+        │                       ⠉⠙⠒⠦⠤⣄⣀⡀                              ┃
+        │                              ⠉⠉⠓⠒⠲⠤⠤⣀⣀⣀                     ┃
+     3% ┤                                       ⠈⠉⠉⠓⠒⠒⠦⠤⠤⣄⣀⣀⣀         ┃
+        │                                                   ⠈⠉⠉⠉⠓⠒⠒●●★┃
+        │                                                             ┃
+     2% ┤                                                             ┃
+        └┬───────────┬───────────┬───────────┬───────────┬───────────┬┚
+         0          20          40          60          80          100 erasures
+
+    Growth      Mean      Most  Typical    Mean    Worst  Lifetimes
+      rate  erasures  erasures    error   error    error  worn out
+     0.14%      99.3       100    2.64%  +0.02%  +10.06%  none
+    0.141%      98.9        99    2.65%  +0.04%   +9.46%  none
+    0.143%      97.3        98    2.60%  +0.03%   +7.73%  none
+    0.145%      96.0        97    2.67%  +0.05%   -9.41%  none
+
+    Best: 0.14% is the slowest growth that never wore out.
+    Its tally is typically off by 2.64%, or 26.4 years of turning.
+    Caution: it reached the last erasure, so another lifetime could wear out.
+
+    """
+  with_tool(() => expect_report("-g 0.14 -g 0.141 -g 0.143 -g 0.145", expected))
+}
+
+test "the star shows where other rates share its cell" with scenarios {
+  expected = """
+    Wheel  30 turns a minute for 1,000 years: 15,778,800,000 turns
+    Flash  16 bytes and 100 erasures: enough to count to 12,220
+    Trial  1,000 lifetimes at each growth rate, from seed 108
+
+    Typical error     ● a growth rate, as measured     ★ the best     ⠤⠤ theory
+    20% ┤ ⢱                                                           ┃ worn out
+        │ ⠘⡄                                                          ┃
+        │  ⢳                                                          ┃
+        │  ⠈⣇                                                         ┃
+        │   ⠘⣆                                                        ┃
+    10% ┤    ⠈⢧⡀                                                      ┃
+        │      ⠙⣄                                                     ┃
+        │       ⠈⠑⢦⡀                                                  ┃
+        │          ⠉⠳⢤⡀                                               ┃
+        │             ⠈⠓⠦⢄⣀                                           ┃
+     5% ┤                 ⠈⠙⠒⠦⢤⣀⡀                                     ┃
+        │                       ⠉⠙⠒⠦⠤⣄⣀⡀                              ┃
+        │                              ⠉⠉⠓⠒⠲⠤⠤⣀⣀⣀                     ┃
+     3% ┤                                       ⠈⠉⠉⠓⠒⠒⠦⠤⠤⣄⣀⣀⣀ 0.144%  ┃
+        │                                                   ⠈⠉⠉⠉⠓⠒⠒★⠦⠤┃
+        │                                                     0.143%  ┃
+     2% ┤                                                             ┃
+        └┬───────────┬───────────┬───────────┬───────────┬───────────┬┚
+         0          20          40          60          80          100 erasures
+
+    Growth      Mean      Most  Typical    Mean   Worst  Lifetimes
+      rate  erasures  erasures    error   error   error  worn out
+    0.144%      97.0        97    2.65%  +0.05%  -9.13%  none
+    0.143%      97.3        98    2.60%  +0.03%  +7.73%  none
+    0.145%      96.0        97    2.67%  +0.05%  -9.41%  none
+
+    Best: 0.143% is the slowest growth that never wore out.
+    Its tally is typically off by 2.60%, or 26.0 years of turning.
+
+    """
+  with_tool(() => expect_report("-g 0.144 -g 0.143 -g 0.145", expected))
+}
+
+test "99 erasures get no caution, though a rate that wore out has 100" with scenarios {
+  expected = """
+    Wheel  30 turns a minute for 1,000 years: 15,778,800,000 turns
+    Flash  16 bytes and 100 erasures: enough to count to 12,220
+    Trial  1,000 lifetimes at each growth rate, from seed 108
+
+    Typical error     ● a growth rate, as measured     ★ the best     ⠤⠤ theory
+    20% ┤ ⢱                                                           ┃ worn out
+        │ ⠘⡄                                                          ┃ × 0.138%
+        │  ⢳                                                          ┃
+        │  ⠈⣇                                                         ┃
+        │   ⠘⣆                                                        ┃
+    10% ┤    ⠈⢧⡀                                                      ┃
+        │      ⠙⣄ 1%                                                  ┃
+        │       ⠈⠑●⡀                                                  ┃
+        │          ⠉⠳⢤⡀                                               ┃
+        │             ⠈⠓⠦⢄⣀                                           ┃
+     5% ┤                 ⠈⠙⠒⠦⢤⣀⡀                                     ┃
+        │                       ⠉⠙⠒⠦⠤⣄⣀⡀                              ┃
+        │                              ⠉⠉⠓⠒⠲⠤⠤⣀⣀⣀                     ┃
+     3% ┤                                       ⠈⠉⠉⠓⠒⠒⠦⠤⠤⣄⣀⣀⣀  0.141% ┃
+        │                                                   ⠈⠉⠉⠉⠓⠒⠒⠒★⠤┃
+        │                                                             ┃
+     2% ┤                                                             ┃
+        └┬───────────┬───────────┬───────────┬───────────┬───────────┬┚
+         0          20          40          60          80          100 erasures
+
+    Growth      Mean      Most  Typical    Mean    Worst  Lifetimes
+      rate  erasures  erasures    error   error    error  worn out
+        1%      15.0        15    7.05%  -0.31%  +24.35%  none
+    0.141%      98.9        99    2.65%  +0.04%   +9.46%  none
+    0.138%     100.0       100        -       -        -  952, from year 882
+
+    Best: 0.141% is the slowest growth that never wore out.
+    Its tally is typically off by 2.65%, or 26.5 years of turning.
+
+    """
+  with_tool(() => expect_report("-g 1 -g 0.141 -g 0.138", expected))
+}
+
+test "when every rate wore out, there's no caution and no star in the plot" with scenarios {
+  expected = """
+    Wheel  30 turns a minute for 1,000 years: 15,778,800,000 turns
+    Flash  16 bytes and 100 erasures: enough to count to 12,220
+    Trial  1,000 lifetimes at each growth rate, from seed 108
+
+    Typical error     ● a growth rate, as measured     ★ the best     ⠤⠤ theory
+    20% ┤ ⢱                                                           ┃ worn out
+        │ ⠘⡄                                                          ┃ × 0.139%
+        │  ⢳                                                          ┃
+        │  ⠈⣇                                                         ┃
+        │   ⠘⣆                                                        ┃
+    10% ┤    ⠈⢧⡀                                                      ┃
+        │      ⠙⣄                                                     ┃
+        │       ⠈⠑⢦⡀                                                  ┃
+        │          ⠉⠳⢤⡀                                               ┃
+        │             ⠈⠓⠦⢄⣀                                           ┃
+     5% ┤                 ⠈⠙⠒⠦⢤⣀⡀                                     ┃
+        │                       ⠉⠙⠒⠦⠤⣄⣀⡀                              ┃
+        │                              ⠉⠉⠓⠒⠲⠤⠤⣀⣀⣀                     ┃
+     3% ┤                                       ⠈⠉⠉⠓⠒⠒⠦⠤⠤⣄⣀⣀⣀         ┃
+        │                                                   ⠈⠉⠉⠉⠓⠒⠒⠒⠦⠤┃
+        │                                                             ┃
+     2% ┤                                                             ┃
+        └┬───────────┬───────────┬───────────┬───────────┬───────────┬┚
+         0          20          40          60          80          100 erasures
+
+    Growth      Mean      Most  Typical   Mean  Worst  Lifetimes
+      rate  erasures  erasures    error  error  error  worn out
+    0.139%     100.0       100        -      -      -  6, from year 989
+
+    Every rate wore out. Try faster growth or more flash.
+
+    """
+  with_tool(() => expect_report("-g 0.139", expected))
+}
