@@ -83,17 +83,19 @@ Proved, for every choice of options:
 - Blank flash reads as 0, and each increment makes it read one more, until an increment is refused. That happens only once all hundred erasures are used, and it leaves the last value readable. The tally erases only when it has no mark left to clear.
 - A lifetime ends as worn out exactly when an increment was refused. The value that it reads back is the number of increments that were stored, and it reports every erasure of its one scrap of flash.
 - A lifetime draws each wait for the value that's stored and the turns that are left, and goes on until a draw says that the turns have run out, or it wears out. How long those waits are is only tested.
-- A rate's summary says that it lasted exactly when every one of its lifetimes did, through the batches and their merging. Otherwise it has the right number of losses, and the turn of the earliest. The rest of a summary, its errors and erasures, is only tested.
+- A rate's summary says that it lasted exactly when every one of its lifetimes did, through the batches and their merging. Otherwise it has the right number of losses, and the turn of the earliest. Its most erasures is 100 exactly when one of its lifetimes reached the hundredth. Its other figures are only tested.
 - The printed report ends by advising the slowest rate tried of which no lifetime wore out, or, if there's none, by saying that every rate wore out. Those lifetimes have the flash, pace and count that were asked for, and draw from that rate's waits. If you name rates, just those are tried, in your order. The ten default rates, which random numbers each lifetime gets, and the advice's wording and its figures for the error are only tested.
+- The caution is the report's last line exactly when a rate is advised, and reached its hundredth erasure in at least one of those lifetimes. Its wording is only tested.
 - With valid options, the program writes the report once, and nothing else to standard output. It exits with 0 exactly when that write succeeds.
 
 The proofs are about runs that finish without a panic, and rely on the claims of Stet's own libraries. The compiler also checks that the program uses no clock, file, environment variable or outside source of randomness.
 
-Checked as it runs: the options' ranges, and any index or sum that the compiler couldn't prove safe.
+Checked as it runs: the options' ranges, that no default rate is above 1000%, and any index or sum that the compiler couldn't prove safe.
 
 Only tested, with fixed seeds for the statistics:
 - Skipping ahead agrees with tossing a coin on every turn, on runs of up to 1,480 turns, in the final value, the erasures and the turn of wearing out. Over a whole millennium, up to the fastest pace, the final values of two fast-growing counters agree with the exact chances for tossing every turn.
 - Waits and estimates agree to eight digits with the rule for one turn, at six growth rates that reach the fastest pace and the most flash.
-- Estimates average out near the true count, with the spread that theory gives, over a whole millennium: with the defaults, at the fastest pace and on the most flash.
+- Estimates average out near the true count, with the spread that theory gives, over a whole millennium: with the defaults, at the fastest pace and on the most flash. The average is also tested at four rates from 100% to 1000%.
 - The printed chart and table, read back as text, show the trials that the options ask for, and each label is nearer to its own point than to any other. The report at the top of this page is the one that the program prints.
-- The default rates, and that a seed repeats its report, on one core or three.
+- The plot has one star when a rate is advised, at that rate's point, and none otherwise.
+- The default rates, of which the fastest is 760%, and that a seed repeats its report, on one core or three.

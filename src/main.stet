@@ -59,6 +59,12 @@ fn main() -> u8 uses settings, Console, Exit.quit, Log, Stdout {
     }
   }
 
+  // It ends with the caution exactly when a lifetime of that rate reached its hundredth erasure.
+  claim every report.render(_, setup, trials) returned rendered {
+    rendered.ends_with(report.caution)
+      == (trial.best(trials) is some(at) and trial.reaches_last_erasure(setup, trials[at].growth))
+  }
+
   // That report is what's printed.
   claim before io.write_stdout(text) {
     last report.render returned rendered and text == rendered.bytes

@@ -9,6 +9,7 @@ import ./wheel { Pace }
 
 pub fn render(pace: Pace, setup: Setup, trials: [Trial]) -> Text {
   claim result.ends_with(verdict(trials))
+  claim result.ends_with(caution) == verdict(trials).ends_with(caution)
 
   [
     introduction(pace, setup),
@@ -62,6 +63,9 @@ fn verdict(trials: [Trial]) -> Text {
     none => result == no_advice
   }
 
+  claim result.ends_with(caution)
+    == (trial.best(trials) is some(at) and trials[at].most_erasures == 100)
+
   at = trial.best(trials) else return no_advice
   :lasted(errors) = trials[at].outcome else panic("the best rate is one that lasted")
   years_off = (errors.typical * F64(wheel.years)).to_fixed(1)
@@ -74,7 +78,7 @@ fn advice(growth: Growth) -> Text {
   "Best: {growth}% is the slowest growth that never wore out.\n"
 }
 
-const caution = "Caution: it reached the last erasure, so another lifetime could wear out.\n"
+pub const caution = "Caution: it reached the last erasure, so another lifetime could wear out.\n"
 const no_advice = "Every rate wore out. Try faster growth or more flash.\n"
 
 fn percent(fraction: F64) -> Text { "{(100.0 * fraction).to_fixed(2)}%" }

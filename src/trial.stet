@@ -3,11 +3,11 @@ import parallel
 import random
 import ./flash { Erasures, FlashSize }
 import ./lifetime { Lifetime, Turns }
-import ./morris { Growth, Waits }
+import ./morris { Waits }
 import ./tally
 
 // A rate that may be tried and reported. With faster growth, the average rests on overcounts too
-// rare for a trial to meet. Theory's curve does go beyond this, so `Growth` itself has no limit.
+// rare for a trial to meet. Theory's curve does go beyond this, so `morris.Growth` has no limit.
 pub type UsableGrowth = F64 where 0.0 <= it <= 1000.0, "must be from 0 to 1000"
 
 pub type LifetimeCount = Int where it >= 1, "must be 1 or more"
@@ -41,7 +41,7 @@ type Totals {
   losses: Losses? = none,
 }
 
-fn Totals.of(life: Lifetime, growth: Growth, turns: Turns) -> Totals {
+fn Totals.of(life: Lifetime, growth: UsableGrowth, turns: Turns) -> Totals {
   error = morris.estimate(growth, life.value) / F64(turns) - 1.0
   Totals {
     erasures: life.erasures,
@@ -104,6 +104,16 @@ spec fn are_losses_of(losses: Losses?, setup: Setup, waits: Waits, first: Int, e
   }
 }
 
+spec fn erasures_in(setup: Setup, waits: Waits, index: Int) -> Erasures {
+  nth_lifetime(setup, waits, index).erasures
+}
+
+// Whether this is the most erasures of any lifetime in `first..end`, or 0 if there are none.
+spec fn is_most_erasures_of(most: Int, setup: Setup, waits: Waits, first: Int, end: Int) -> Bool {
+  (most == 0 or any index in first..end { erasures_in(setup, waits, index) == most })
+    and every index in first..end { erasures_in(setup, waits, index) <= most }
+}
+
 // This is fixed, so that the sums of floats don't depend on how many cores there are.
 const batch_count = 64
 
@@ -112,14 +122,16 @@ fn batch_start(lifetimes: LifetimeCount, batch: Size) -> Int {
   Int(min(i128(batch) * lifetimes.ceil_div(batch_count), lifetimes))
 }
 
-fn run_batch(setup: Setup, growth: Growth, waits: Waits, first: Int, end: Int) -> Totals {
+fn run_batch(setup: Setup, growth: UsableGrowth, waits: Waits, first: Int, end: Int) -> Totals {
   require 0 <= first <= end
 
   claim are_losses_of(result.losses, setup, waits, first, end)
+  claim is_most_erasures_of(result.most_erasures, setup, waits, first, end)
 
   var totals = Totals {}
   for index in first..end {
     invariant are_losses_of(totals.losses, setup, waits, first, index)
+    invariant is_most_erasures_of(totals.most_erasures, setup, waits, first, index)
 
     totals.add(Totals.of(nth_lifetime(setup, waits, index), growth, setup.turns))
   }
@@ -127,8 +139,9 @@ fn run_batch(setup: Setup, growth: Growth, waits: Waits, first: Int, end: Int) -
   totals
 }
 
-fn run_batches(setup: Setup, growth: Growth, waits: Waits) -> Totals {
+fn run_batches(setup: Setup, growth: UsableGrowth, waits: Waits) -> Totals {
   claim are_losses_of(result.losses, setup, waits, 0, setup.lifetimes)
+  claim is_most_erasures_of(result.most_erasures, setup, waits, 0, setup.lifetimes)
 
   batches = parallel.filled_by(batch_count, batch => {
     first = batch_start(setup.lifetimes, batch)
@@ -138,6 +151,13 @@ fn run_batches(setup: Setup, growth: Growth, waits: Waits) -> Totals {
   var totals = Totals {}
   for batch, more in batches {
     invariant are_losses_of(totals.losses, setup, waits, 0, batch_start(setup.lifetimes, batch))
+    invariant is_most_erasures_of(
+      totals.most_erasures,
+      setup,
+      waits,
+      0,
+      batch_start(setup.lifetimes, batch),
+    )
 
     totals.add(more)
   }
@@ -145,7 +165,7 @@ fn run_batches(setup: Setup, growth: Growth, waits: Waits) -> Totals {
   totals
 }
 
-fn waits_for(setup: Setup, growth: Growth) -> Waits {
+fn waits_for(setup: Setup, growth: UsableGrowth) -> Waits {
   // The claims go by this function too, so its waits have to be this rate's.
   claim last Waits.new(rate, _) returned made
     and identical(rate, growth)
@@ -155,13 +175,19 @@ fn waits_for(setup: Setup, growth: Growth) -> Waits {
 }
 
 // Whether every one of the setup's lifetimes lasts, at this growth rate.
-pub spec fn always_lasts(setup: Setup, growth: Growth) -> Bool {
+pub spec fn always_lasts(setup: Setup, growth: UsableGrowth) -> Bool {
   every index in 0..setup.lifetimes { worn_out_at(setup, waits_for(setup, growth), index) is none }
+}
+
+// Whether any of the setup's lifetimes reaches its hundredth erasure, at this growth rate.
+pub spec fn reaches_last_erasure(setup: Setup, growth: UsableGrowth) -> Bool {
+  any index in 0..setup.lifetimes { erasures_in(setup, waits_for(setup, growth), index) == 100 }
 }
 
 pub fn run(setup: Setup, growth: UsableGrowth) -> Trial {
   claim identical(result.growth, growth)
   claim (result.outcome is :lasted(_)) == always_lasts(setup, growth)
+  claim (result.most_erasures == 100) == reaches_last_erasure(setup, growth)
   claim if result.outcome is :wore_out(losses) {
     are_losses_of(losses, setup, waits_for(setup, growth), 0, setup.lifetimes)
   }
