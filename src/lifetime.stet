@@ -43,6 +43,8 @@ pub fn live(turns: Turns, flash_size: FlashSize, waits: Waits, edit rng: random.
   while waits.draw(stored, turns - turn, edit rng) is some(wait) {
     invariant Waits.draw.calls.size == stored and Tally.increment.calls.size == stored
     invariant turn == Waits.draw.calls.sum(call => (call.result else none) else 0)
+
+    // The flash reads back the last value stored at every step, and not just at the end.
     invariant tally.read(counter.chip.bytes) == stored
 
     turn += wait
