@@ -20,3 +20,4 @@ None.
 - Rates are listed in the order given, and a rate's results don't depend on which others are tried.
 - Counters that wear out are a result, so the exit code is still 0. It's 2 for a bad option, and 1 if the report can't be written.
 - A chart label is left out if it has no room, or if it would also be beside another point. The table always has every rate.
+- A rate too large for a float, such as `-g 1e999`, is refused as not being a number, so its message doesn't give the range.
