@@ -14,6 +14,9 @@ None.
 8. No report has a rate above 1000%, whether I named the rates or not.
 9. I'm cautioned exactly when the advised rate reached its hundredth erasure in at least one of its lifetimes.
 10. The plot has one star when a rate is advised, at that rate's point, and none otherwise.
+11. With the plan's rate and my pace, lifetimes and seed, an ordinary run on the flash needed has neither a worn-out lifetime nor a caution. One byte fewer, where that's allowed, has one or the other.
+12. An ordinary run on the flash used wears nothing out at the Lasts pace. One turn a minute faster, where that's allowed, wears something out.
+13. I'm never shown a score for a rate that wore out.
 
 ## Other rules
 - A year is 365.25 days, the wheel never rests, and years are counted from 1.
@@ -21,3 +24,7 @@ None.
 - Counters that wear out are a result, so the exit code is still 0. It's 2 for a bad option, and 1 if the report can't be written.
 - A chart label is left out if it has no room, or if it would also be beside another point. The table always has every rate.
 - A rate too large for a float, such as `-g 1e999`, is refused as not being a number, so its message doesn't give the range.
+- A goal goes by its value and not its spelling, so `-w 2.100` and `-w 21e-1` both mean 2.1%. It's never rounded, so `-w 1.125` is refused.
+- A plan's percents print as the table's rates do. Its lifetimes and turns have commas and singulars, and its bytes have no commas.
+- A goal that can't be met is a result, so the exit code is 0.
+- `--within 1` takes at most four times as long as its ordinary report.
