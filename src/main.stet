@@ -1,7 +1,9 @@
 import cli
 import io
 import ./flash { FlashSize }
+import ./goal { Goal }
 import ./ladder
+import ./plan { Plan }
 import ./report
 import ./trial { LifetimeCount, Setup, Trial, UsableGrowth }
 import ./wheel { Pace }
@@ -10,14 +12,16 @@ import ./wheel { Pace }
 // hundred erasures, and charts their error against their wear.
 data Options {
   growth: List<UsableGrowth>,       // a growth rate to try, in place of the usual ten
+  within: Goal?,                    // plan a wheel whose tally is right to within this much
   flash: FlashSize = 16,            // the size of the flash
   pace: Pace = 30,                  // turns per minute
   lifetimes: LifetimeCount = 1000,  // lifetimes to simulate at each rate
   seed: u64 = 108,                  // the same seed gives the same report
-}
+} where within is none or growth.is_empty(), "--within can't be used with --growth"
 
 Options is cli.Cli {
   growth as "-g --growth PERCENT",
+  within as "-w --within PERCENT",
   flash as "-f --flash BYTES",
   pace as "-p --pace TURNS",
   lifetimes as "-n --lifetimes COUNT",
@@ -90,11 +94,16 @@ fn main() -> u8 uses settings, Console, Exit.quit, Log, Stdout {
     seed: options.seed,
   }
 
+  planned = options.within.map(within => Plan.new(within))
   var rates = options.growth
+  if planned is some(chosen) { rates = [chosen.growth] }
   if rates.is_empty() { rates = ladder.growth_rates(setup.turns, setup.flash_size) }
 
   trials = rates.map(growth => trial.run(setup, growth))
-  io.write_stdout(report.render(options.pace, setup, trials)) catch e {
+  var output = report.render(options.pace, setup, trials)
+  if planned is some(chosen) { output += "\n" + report.render_plan(chosen) }
+
+  io.write_stdout(output) catch e {
     return io.report(1, "prayer-wheel: the output is incomplete: {e}")
   }
 

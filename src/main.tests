@@ -118,6 +118,14 @@ test "a number that's out of range is refused" with scenarios {
     ("--growth", "nan"),
     ("--growth", "1e999"),
     ("--seed", "-1"),
+    ("--within", "0.09"),
+    ("--within", "100.01"),
+    ("--within", "-5"),
+    ("--within", "1.125"),
+    ("--within", "1.0000000000000000000001"),
+    ("--within", "1e999"),
+    ("--within", "nan"),
+    ("--within", "5%"),
   )
   with_tool(() => {
     result = run_command("{option} {value}")
@@ -147,6 +155,37 @@ test "any rate from 0 to 1000 is reported, and any other is refused" (
     } else {
       expect result.exit_code == 2 and result.stdout == "" and result.stderr.contains("--growth")
     }
+  })
+}
+
+test "a goal can't be given together with a rate" with scenarios {
+  options = each("-w 5 -g 0.1", "--growth 0.1 --within 5")
+  with_tool(() => {
+    result = run_command(options)
+    expect result.exit_code == 2 and result.stdout == ""
+    expect result.stderr == "prayer-wheel: --within can't be used with --growth (see --help)\n"
+  })
+}
+
+test "the help lists the goal" with scenarios {
+  with_tool(() => expect run_command("--help").stdout.contains("  -w, --within PERCENT "))
+}
+
+test "a goal gives the ordinary report for its rate, and then the plan" with scenarios {
+  (typed, shown, rate) = each(
+    ("0.1", "0.1", "0.0000222"),
+    ("2.10", "2.1", "0.0098"),
+    ("21e-1", "2.1", "0.0098"),
+    ("30.070", "30.07", "2"),
+    ("100.00", "100", "22.2"),
+  )
+  with_tool(() => {
+    ordinary = run_command("-g {rate} -f 3 -p 2 -n 1 -s 7").stdout
+    result = run_command("-w {typed} -f 3 -p 2 -n 1 -s 7")
+    expect result.exit_code == 0 and result.stderr == ""
+    expect result.stdout.starts_with(
+      "{ordinary}\nGoal   within {shown}%, with a growth rate of {rate}%\n"
+    )
   })
 }
 

@@ -3,6 +3,7 @@ import unicode
 import ./chart
 import ./flash
 import ./morris { Growth }
+import ./plan { Plan }
 import ./tally
 import ./trial { Setup, Trial }
 import ./wheel { Pace }
@@ -80,6 +81,10 @@ fn advice(growth: Growth) -> Text {
 
 pub const caution = "Caution: it reached the last erasure, so another lifetime could wear out.\n"
 const no_advice = "Every rate wore out. Try faster growth or more flash.\n"
+
+pub fn render_plan(plan: Plan) -> Text {
+  "Goal   within {F64(plan.goal)}%, with a growth rate of {plan.growth}%\n"
+}
 
 fn percent(fraction: F64) -> Text { "{(100.0 * fraction).to_fixed(2)}%" }
 

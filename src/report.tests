@@ -1,3 +1,4 @@
+import ./goal { Goal }
 import ./trial { Errors, Losses }
 
 const trials = [
@@ -73,5 +74,13 @@ test "a row says none only if no lifetime wore out, and otherwise how many did" 
   for at, count in counts {
     shown = rows[2 + at].words().list()[6..].join(" ")
     expect shown == if count == 0 { "none" } else { "{count}, from year 1" }
+  }
+}
+
+test "every goal prints as it was typed, less its trailing zeros" {
+  for hundredths in 10..=10_000 {
+    goal = Goal.units(hundredths)
+    shown = goal.text().without_trailing_zeros()
+    expect render_plan(Plan { goal, growth: 1.0 }).starts_with("Goal   within {shown}%, ")
   }
 }
