@@ -3,12 +3,13 @@
 must not panic
 
 pub const max_erasures = 100
+pub const max_size = 4096
 pub const blank: u8 = 0xFF
 
 pub type Erasures = Int where 0 <= it <= max_erasures
 
 // The smallest scrap that has room for a tally, up to a whole sector of an ordinary chip.
-pub type FlashSize = Int where 2 <= it <= 4096, "must be from 2 to 4096 bytes"
+pub type FlashSize = Int where 2 <= it <= max_size, "must be from 2 to 4096 bytes"
 
 pub data WornOut {}
 

@@ -13,7 +13,7 @@ import ./wheel { Pace }
 data Options {
   growth: List<UsableGrowth>,       // a growth rate to try, in place of the usual ten
   within: Goal?,                    // plan a wheel whose tally is right to within this much
-  flash: FlashSize = 16,            // the size of the flash
+  flash: FlashSize?,                // the size of the flash (16 by default, or what --within needs)
   pace: Pace = 30,                  // turns per minute
   lifetimes: LifetimeCount = 1000,  // lifetimes to simulate at each rate
   seed: u64 = 108,                  // the same seed gives the same report
@@ -40,7 +40,7 @@ fn main() -> u8 uses settings, Console, Exit.quit, Log, Stdout {
     any cli.read<Options>(_, _, _, _, _) returned options {
       pace == options.pace
         and setup.turns == options.pace * 60 * 24 * 365_250
-        and setup.flash_size == options.flash
+        and (options.within is not none or setup.flash_size == (options.flash else 16))
         and setup.lifetimes == options.lifetimes
         and setup.seed == options.seed
     }
@@ -87,16 +87,20 @@ fn main() -> u8 uses settings, Console, Exit.quit, Log, Stdout {
   claim never uses settings except [cli.read]
 
   options = cli.read<Options>("prayer-wheel") catch e { return cli.report(e) }
-  setup = Setup {
+  var setup = Setup {
     turns: wheel.lifetime_turns(options.pace),
-    flash_size: options.flash,
+    flash_size: options.flash else 16,
     lifetimes: options.lifetimes,
     seed: options.seed,
   }
 
-  planned = options.within.map(within => Plan.new(within))
+  planned = options.within.map(within => Plan.new(within, setup, options.flash))
   var rates = options.growth
-  if planned is some(chosen) { rates = [chosen.growth] }
+  if planned is some(chosen) {
+    rates = [chosen.growth]
+    setup.flash_size = chosen.flash_used
+  }
+
   if rates.is_empty() { rates = ladder.growth_rates(setup.turns, setup.flash_size) }
 
   trials = rates.map(growth => trial.run(setup, growth))

@@ -189,6 +189,31 @@ test "a goal gives the ordinary report for its rate, and then the plan" with sce
   })
 }
 
+// The number that follows these words in a plan, if there's one.
+fn figure_after(words: Str, output: Str) -> Int? {
+  rest = try output.cut_text(words).1
+  rest.cut(' ').0.replace(",", "").to_int()
+}
+
+fn wore_out(report: Str) -> Bool { report.contains(", from year ") }
+
+fn has_margin(report: Str) -> Bool {
+  report.contains("\nBest: ") and not wore_out(report) and not report.contains("Caution")
+}
+
+test "an ordinary run has a margin on the flash needed, and not on a byte fewer" with scenarios {
+  (goal, rate) = each(("5", "0.0555"), ("12", "0.32"), ("21", "0.98"))
+  trying = each("-n 20", "-n 3 -p 17000000 -s 7")
+  with_tool(() => {
+    output = run_command("-w {goal} {trying}").stdout
+    needed = figure_after("Needs  ", output) else panic("these goals can be met")
+    ordinary = run_command("-g {rate} -f {needed} {trying}").stdout
+    expect has_margin(ordinary) and output.starts_with("{ordinary}\nGoal ")
+    expect not has_margin(run_command("-g {rate} -f {needed - 1} {trying}").stdout)
+    expect figure_after("Needs  ", run_command("-w {goal} -f 2 {trying}").stdout) == needed
+  })
+}
+
 // The rest of these tests compare whole reports, character for character.
 fn expect_report(options: Str, expected: Str) {
   result = run_command(options)

@@ -83,7 +83,12 @@ pub const caution = "Caution: it reached the last erasure, so another lifetime c
 const no_advice = "Every rate wore out. Try faster growth or more flash.\n"
 
 pub fn render_plan(plan: Plan) -> Text {
-  "Goal   within {F64(plan.goal)}%, with a growth rate of {plan.growth}%\n"
+  needs = if plan.flash_needed is some(size) { "{size}" } else { "more than {flash.max_size}" }
+  """
+    Goal   within {F64(plan.goal)}%, with a growth rate of {plan.growth}%
+    Needs  {needs} bytes
+
+    """
 }
 
 fn percent(fraction: F64) -> Text { "{(100.0 * fraction).to_fixed(2)}%" }

@@ -77,10 +77,18 @@ test "a row says none only if no lifetime wore out, and otherwise how many did" 
   }
 }
 
+const planned = Plan { goal: 5, growth: 0.0555, flash_needed: 1234, flash_used: 2345 }
+
+test "the plan gives the flash needed without commas, or says that no size is enough" {
+  expect render_plan(planned).lines()[1] == "Needs  1234 bytes"
+  expect render_plan(Plan { ..planned, flash_needed: none }).lines()[1]
+    == "Needs  more than 4096 bytes"
+}
+
 test "every goal prints as it was typed, less its trailing zeros" {
   for hundredths in 10..=10_000 {
     goal = Goal.units(hundredths)
     shown = goal.text().without_trailing_zeros()
-    expect render_plan(Plan { goal, growth: 1.0 }).starts_with("Goal   within {shown}%, ")
+    expect render_plan(Plan { ..planned, goal }).starts_with("Goal   within {shown}%, ")
   }
 }

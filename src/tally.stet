@@ -15,6 +15,9 @@ pub fn steps_per_lap(size: FlashSize) -> Size { 8 * (size - 1) + 1 }
 // The number at which a tally on this much flash wears out.
 pub fn highest_value(size: FlashSize) -> Size { (flash.max_erasures + 1) * steps_per_lap(size) - 1 }
 
+// The number at which a tally on this much flash is erased for the last time.
+pub fn last_erasure_at(size: FlashSize) -> Size { flash.max_erasures * steps_per_lap(size) }
+
 fn marks_in(byte: u8) -> Int { (~byte).count_ones() }
 
 // Reads the number from the flash's bytes alone, as someone who found the scrap would.

@@ -35,6 +35,7 @@ pub data Trial {
 type Totals {
   erasures: Int = 0,
   most_erasures: Erasures = 0,
+  highest_value: Int = 0,
   errors: F64 = 0.0,
   squared_errors: F64 = 0.0,
   worst_error: F64 = 0.0,
@@ -46,6 +47,7 @@ fn Totals.of(life: Lifetime, growth: UsableGrowth, turns: Turns) -> Totals {
   Totals {
     erasures: life.erasures,
     most_erasures: life.erasures,
+    highest_value: life.value,
     errors: error,
     squared_errors: error * error,
     worst_error: error,
@@ -56,6 +58,7 @@ fn Totals.of(life: Lifetime, growth: UsableGrowth, turns: Turns) -> Totals {
 fn Totals.add(edit self, other: Totals) {
   @erasures += other.erasures
   @most_erasures = max(@most_erasures, other.most_erasures)
+  @highest_value = max(@highest_value, other.highest_value)
   @errors += other.errors
   @squared_errors += other.squared_errors
   if other.worst_error.abs() > @worst_error.abs() { @worst_error = other.worst_error }
@@ -205,6 +208,11 @@ pub fn run(setup: Setup, growth: UsableGrowth) -> Trial {
 
   mean_erasures = F64(totals.erasures) / count
   Trial { growth, mean_erasures, most_erasures: totals.most_erasures, outcome }
+}
+
+// The highest value that any of the setup's lifetimes leaves on its flash, at this growth rate.
+pub fn highest_value(setup: Setup, growth: UsableGrowth) -> Int {
+  run_batches(setup, growth, waits_for(setup, growth)).highest_value
 }
 
 // The position of the slowest growth that never wore out. Slower growth is always more accurate on

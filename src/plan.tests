@@ -1,0 +1,35 @@
+fn has_margin(setup: Setup, growth: UsableGrowth, flash_size: FlashSize) -> Bool {
+  tried = trial.run(Setup { ..setup, flash_size }, growth)
+  tried.outcome is :lasted(_) and tried.most_erasures < 100
+}
+
+test "the flash needed is the least on which a trial has a margin" (seed: u64, extra_turns: u16) {
+  growth = each(0.0, 0.01, 0.1)
+  setup = Setup { turns: 1 + Int(extra_turns) / 4, flash_size: 2, lifetimes: 3, seed }
+  expect least_flash(setup, growth)
+    == List.filled_by(30, at => 2 + at).first_where(size => has_margin(setup, growth, size))
+}
+
+test "an exact counter needs another byte on the very turn of the hundredth erasure" {
+  (turns, needed) = each((899, 2), (900, 3), (1699, 3), (1700, 4), (3_276_099, 4096))
+  expect least_flash(Setup { turns, flash_size: 16, lifetimes: 1, seed: 1 }, 0.0) == needed
+}
+
+test "no size is enough if the largest reaches its hundredth erasure, or wears out" {
+  turns = each(3_276_100, 3_308_861)
+  expect least_flash(Setup { turns, flash_size: 16, lifetimes: 1, seed: 1 }, 0.0) is none
+}
+
+const millennium = Setup { turns: 15_778_800_000, flash_size: 16, lifetimes: 2, seed: 1 }
+
+test "the flash used is the one given, or else the one needed, or else the largest" {
+  (goal, given, needed, used): (Goal, FlashSize?, FlashSize?, FlashSize) = each(
+    (5, none, 37, 37),
+    (5, 16, 37, 16),
+    (5, 100, 37, 100),
+    (0.1, none, none, 4096),
+    (0.1, 16, none, 16),
+  )
+  plan = Plan.new(goal, millennium, given)
+  expect plan.flash_needed == needed and plan.flash_used == used
+}
