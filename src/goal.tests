@@ -12,3 +12,9 @@ test "every goal's rate is its square over 450, rounded down to three digits" {
     expect growth_for(Goal.units(hundredths)) == "{rounded}e-10".to_float()
   }
 }
+
+test "an error meets the goal right up to it, unrounded and in either direction" {
+  sign = each(1.0, -1.0)
+  expect is_met(2.1, sign * 0.0) and is_met(2.1, sign * 0.021)
+  expect not is_met(2.1, sign * 0.021_000_000_001)
+}

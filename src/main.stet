@@ -92,6 +92,7 @@ fn main() -> u8 uses settings, Console, Exit.quit, Log, Stdout {
     flash_size: options.flash else 16,
     lifetimes: options.lifetimes,
     seed: options.seed,
+    goal: options.within,
   }
 
   planned = options.within.map(within => Plan.new(within, setup, options.flash))
@@ -105,7 +106,9 @@ fn main() -> u8 uses settings, Console, Exit.quit, Log, Stdout {
 
   trials = rates.map(growth => trial.run(setup, growth))
   var output = report.render(options.pace, setup, trials)
-  if planned is some(chosen) { output += "\n" + report.render_plan(chosen) }
+  if planned is some(chosen) {
+    output += "\n" + report.render_plan(chosen, setup, trials[0])
+  }
 
   io.write_stdout(output) catch e {
     return io.report(1, "prayer-wheel: the output is incomplete: {e}")

@@ -82,13 +82,17 @@ fn advice(growth: Growth) -> Text {
 pub const caution = "Caution: it reached the last erasure, so another lifetime could wear out.\n"
 const no_advice = "Every rate wore out. Try faster growth or more flash.\n"
 
-pub fn render_plan(plan: Plan) -> Text {
+// `tried` is the report's own trial of the plan's rate.
+pub fn render_plan(plan: Plan, setup: Setup, tried: Trial) -> Text {
+  within = "within {F64(plan.goal)}%"
   needs = if plan.flash_needed is some(size) { "{size}" } else { "more than {flash.max_size}" }
-  """
-    Goal   within {F64(plan.goal)}%, with a growth rate of {plan.growth}%
-    Needs  {needs} bytes
+  var text = "Goal   {within}, with a growth rate of {plan.growth}%\nNeeds  {needs} bytes\n"
+  if tried.outcome is :lasted(errors) {
+    lifetimes = setup.lifetimes.with_noun("lifetime")
+    text.add("Score  {errors.within_goal.with_commas()} of {lifetimes} ended {within}\n")
+  }
 
-    """
+  text
 }
 
 fn percent(fraction: F64) -> Text { "{(100.0 * fraction).to_fixed(2)}%" }

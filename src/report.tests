@@ -78,17 +78,38 @@ test "a row says none only if no lifetime wore out, and otherwise how many did" 
 }
 
 const planned = Plan { goal: 5, growth: 0.0555, flash_needed: 1234, flash_used: 2345 }
+const planned_setup = Setup { turns: 15_778_800_000, flash_size: 2345, lifetimes: 1200, seed: 1 }
+
+fn plan_lines(plan: Plan, tried: Trial = trials[0], lifetimes: Int = 1200) -> List<Text> {
+  render_plan(plan, Setup { ..planned_setup, lifetimes }, tried).lines().map(line => "{line}")
+}
 
 test "the plan gives the flash needed without commas, or says that no size is enough" {
-  expect render_plan(planned).lines()[1] == "Needs  1234 bytes"
-  expect render_plan(Plan { ..planned, flash_needed: none }).lines()[1]
-    == "Needs  more than 4096 bytes"
+  expect plan_lines(planned)[1] == "Needs  1234 bytes"
+  expect plan_lines(Plan { ..planned, flash_needed: none })[1] == "Needs  more than 4096 bytes"
+}
+
+test "the score has commas and singulars" {
+  (within_goal, lifetimes, shown) = each(
+    (1100, 1200, "1,100 of 1,200 lifetimes"),
+    (1, 2, "1 of 2 lifetimes"),
+    (0, 1, "0 of 1 lifetime"),
+  )
+  errors = Errors { typical: 0.1, bias: 0.0, worst: 0.3, within_goal }
+  expect plan_lines(planned, Trial { ..trials[0], outcome: :lasted(errors) }, lifetimes)[2]
+    == "Score  {shown} ended within 5%"
+}
+
+test "a rate has no score if even one of its lifetimes wore out" {
+  losses = Losses { count: each(1, 1200), earliest_turn: 1 }
+  lines = plan_lines(planned, Trial { ..trials[1], outcome: :wore_out(losses) })
+  expect not lines.any(line => line.contains("Score"))
 }
 
 test "every goal prints as it was typed, less its trailing zeros" {
   for hundredths in 10..=10_000 {
     goal = Goal.units(hundredths)
     shown = goal.text().without_trailing_zeros()
-    expect render_plan(Plan { ..planned, goal }).starts_with("Goal   within {shown}%, ")
+    expect plan_lines(Plan { ..planned, goal })[0].starts_with("Goal   within {shown}%, ")
   }
 }

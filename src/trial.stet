@@ -2,6 +2,7 @@
 import parallel
 import random
 import ./flash { Erasures, FlashSize }
+import ./goal { Goal, is_met }
 import ./lifetime { Lifetime, Turns }
 import ./morris { Waits }
 import ./tally
@@ -13,11 +14,18 @@ pub type UsableGrowth = F64 where 0.0 <= it <= 1000.0, "must be from 0 to 1000"
 pub type LifetimeCount = Int where it >= 1, "must be 1 or more"
 
 // What the trials of all the growth rates have in common.
-pub data Setup { turns: Turns, flash_size: FlashSize, lifetimes: LifetimeCount, seed: u64 }
+pub data Setup {
+  turns: Turns,
+  flash_size: FlashSize,
+  lifetimes: LifetimeCount,
+  seed: u64,
+  goal: Goal? = none,
+}
 
 // The errors of the final estimates, as fractions of the true count. `typical` is their root mean
-// square, `bias` is their mean, and `worst` is the one that's furthest from zero.
-pub data Errors { typical: F64, bias: F64, worst: F64 }
+// square, `bias` is their mean, and `worst` is the one that's furthest from zero. `within_goal`
+// is how many of them meet the setup's goal, if it has one.
+pub data Errors { typical: F64, bias: F64, worst: F64, within_goal: Int = 0 }
 
 pub data Losses { count: Int, earliest_turn: Turns }
 
@@ -39,11 +47,12 @@ type Totals {
   errors: F64 = 0.0,
   squared_errors: F64 = 0.0,
   worst_error: F64 = 0.0,
+  within_goal: Int = 0,
   losses: Losses? = none,
 }
 
-fn Totals.of(life: Lifetime, growth: UsableGrowth, turns: Turns) -> Totals {
-  error = morris.estimate(growth, life.value) / F64(turns) - 1.0
+fn Totals.of(life: Lifetime, growth: UsableGrowth, setup: Setup) -> Totals {
+  error = morris.estimate(growth, life.value) / F64(setup.turns) - 1.0
   Totals {
     erasures: life.erasures,
     most_erasures: life.erasures,
@@ -51,6 +60,7 @@ fn Totals.of(life: Lifetime, growth: UsableGrowth, turns: Turns) -> Totals {
     errors: error,
     squared_errors: error * error,
     worst_error: error,
+    within_goal: Int(setup.goal is some(goal) and is_met(goal, error)),
     losses: life.worn_out_at.map(turn => Losses { count: 1, earliest_turn: turn }),
   }
 }
@@ -62,6 +72,7 @@ fn Totals.add(edit self, other: Totals) {
   @errors += other.errors
   @squared_errors += other.squared_errors
   if other.worst_error.abs() > @worst_error.abs() { @worst_error = other.worst_error }
+  @within_goal += other.within_goal
 
   more = other.losses else return
   @losses = match @losses {
@@ -136,7 +147,7 @@ fn run_batch(setup: Setup, growth: UsableGrowth, waits: Waits, first: Int, end: 
     invariant are_losses_of(totals.losses, setup, waits, first, index)
     invariant is_most_erasures_of(totals.most_erasures, setup, waits, first, index)
 
-    totals.add(Totals.of(nth_lifetime(setup, waits, index), growth, setup.turns))
+    totals.add(Totals.of(nth_lifetime(setup, waits, index), growth, setup))
   }
 
   totals
@@ -203,6 +214,7 @@ pub fn run(setup: Setup, growth: UsableGrowth) -> Trial {
       typical: (totals.squared_errors / count).sqrt(),
       bias: totals.errors / count,
       worst: totals.worst_error,
+      within_goal: totals.within_goal,
     })
   }
 

@@ -3,7 +3,14 @@ const millennium = Setup { turns: 15_778_800_000, flash_size: 16, lifetimes: 400
 test "a trial sums up its lifetimes, taken one at a time" (seed: u64, extra_lifetimes: u8) {
   // The first rate lasts, the second wears out about half of the time, and the third always does.
   growth = each(5.0, 0.1, 0.0)
-  setup = Setup { turns: 1480, flash_size: 2, lifetimes: 1 + Int(extra_lifetimes), seed }
+  setup = Setup {
+    turns: 1480,
+    flash_size: 2,
+    lifetimes: 1 + Int(extra_lifetimes),
+    seed,
+    goal: 12.5,
+  }
+
   waits = Waits.new(growth, 908)
   lives = List.filled_by(setup.lifetimes, index => {
     var rng = random.stream(seed, index)
@@ -14,6 +21,7 @@ test "a trial sums up its lifetimes, taken one at a time" (seed: u64, extra_life
   count = F64(lives.size)
   expect trial.mean_erasures == lives.sum(life => F64(life.erasures)) / count
   expect trial.most_erasures == lives.map(life => life.erasures).max()
+  expect highest_value(setup, growth) == lives.map(life => life.value).max()
 
   worn_turns = lives.filter_map(life => life.worn_out_at)
   if worn_turns.min() is some(earliest_turn) {
@@ -27,6 +35,7 @@ test "a trial sums up its lifetimes, taken one at a time" (seed: u64, extra_life
   expect (summary.typical - (errors.sum(e => e * e) / count).sqrt()).abs() < 1e-12
   expect errors.any(e => (e - summary.worst).abs() < 1e-12)
   expect errors.all(e => e.abs() < summary.worst.abs() + 1e-12)
+  expect summary.within_goal == errors.count(e => -0.125 <= e <= 0.125)
 }
 
 test "each of many lifetimes has its own random numbers, and a lone loss among them is reported" {
