@@ -214,6 +214,17 @@ test "an ordinary run has a margin on the flash needed, and not on a byte fewer"
   })
 }
 
+test "an ordinary run lasts at the plan's pace, and not a turn a minute faster" with scenarios {
+  (goal, rate) = each(("7.5", "0.125"), ("8.4", "0.156"), ("9", "0.18"))
+  trying = each("-f 16 -n 20", "-f 17 -n 3 -s 7")
+  with_tool(() => {
+    pace = figure_after("Lasts  at up to ", run_command("-w {goal} {trying}").stdout)
+      else panic("these rates last at some pace")
+    expect run_command("-g {rate} -p {pace} {trying}").stdout.contains("\nBest: ")
+    expect wore_out(run_command("-g {rate} -p {pace + 1} {trying}").stdout)
+  })
+}
+
 // The rest of these tests compare whole reports, character for character.
 fn expect_report(options: Str, expected: Str) {
   result = run_command(options)

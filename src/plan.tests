@@ -33,3 +33,16 @@ test "the flash used is the one given, or else the one needed, or else the large
   plan = Plan.new(goal, millennium, given)
   expect plan.flash_needed == needed and plan.flash_used == used
 }
+
+fn lasts_at(setup: Setup, growth: UsableGrowth, pace: Pace) -> Bool {
+  trial.run(Setup { ..setup, turns: wheel.lifetime_turns(pace) }, growth).outcome is :lasted(_)
+}
+
+test "a trial lasts at the fastest pace found, and not at the next" (seed: u64) {
+  // On two bytes, these last at no pace, at about 1, at tens, at millions and at every pace.
+  growth = each(1.0, 1.8, 2.2, 3.6, 5.0)
+  setup = Setup { ..millennium, flash_size: 2, seed }
+  fastest = fastest_lasting_pace(setup, growth)
+  if fastest is some(pace) { expect lasts_at(setup, growth, pace) }
+  if Pace.of((fastest else 0) + 1) is some(next) { expect not lasts_at(setup, growth, next) }
+}

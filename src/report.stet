@@ -92,7 +92,12 @@ pub fn render_plan(plan: Plan, setup: Setup, tried: Trial) -> Text {
     text.add("Score  {errors.within_goal.with_commas()} of {lifetimes} ended {within}\n")
   }
 
-  text
+  pace = match plan.fastest_pace {
+    some(fastest) => "up to {fastest.with_noun("turn")} a minute"
+    none => "no pace"
+  }
+
+  text + "Lasts  at {pace}, on {plan.flash_used} bytes\n"
 }
 
 fn percent(fraction: F64) -> Text { "{(100.0 * fraction).to_fixed(2)}%" }

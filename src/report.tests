@@ -77,7 +77,14 @@ test "a row says none only if no lifetime wore out, and otherwise how many did" 
   }
 }
 
-const planned = Plan { goal: 5, growth: 0.0555, flash_needed: 1234, flash_used: 2345 }
+const planned = Plan {
+  goal: 5,
+  growth: 0.0555,
+  flash_needed: 1234,
+  flash_used: 2345,
+  fastest_pace: 30,
+}
+
 const planned_setup = Setup { turns: 15_778_800_000, flash_size: 2345, lifetimes: 1200, seed: 1 }
 
 fn plan_lines(plan: Plan, tried: Trial = trials[0], lifetimes: Int = 1200) -> List<Text> {
@@ -104,6 +111,15 @@ test "a rate has no score if even one of its lifetimes wore out" {
   losses = Losses { count: each(1, 1200), earliest_turn: 1 }
   lines = plan_lines(planned, Trial { ..trials[1], outcome: :wore_out(losses) })
   expect not lines.any(line => line.contains("Score"))
+}
+
+test "the pace has commas and singulars, and its flash has no commas" {
+  (fastest_pace, shown): (Pace?, Str) = each(
+    (17_000_000, "up to 17,000,000 turns a minute"),
+    (1, "up to 1 turn a minute"),
+    (none, "no pace"),
+  )
+  expect plan_lines(Plan { ..planned, fastest_pace })[3..] == ["Lasts  at {shown}, on 2345 bytes"]
 }
 
 test "every goal prints as it was typed, less its trailing zeros" {
