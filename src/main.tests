@@ -467,3 +467,258 @@ test "when every rate wore out, there's no caution and no star in the plot" with
     """
   with_tool(() => expect_report("-g 0.139", expected))
 }
+
+test "a goal of 5% is planned on the flash that it needs" with scenarios {
+  expected = """
+    Wheel  30 turns a minute for 1,000 years: 15,778,800,000 turns
+    Flash  37 bytes and 100 erasures: enough to count to 29,188
+    Trial  1,000 lifetimes at each growth rate, from seed 108
+
+    Typical error     ● a growth rate, as measured     ★ the best     ⠤⠤ theory
+    10% ┤  ⣇                                                          ┃ worn out
+        │  ⠸⡄                                                         ┃
+        │   ⠱⡀                                                        ┃
+        │    ⠹⡄                                                       ┃
+        │     ⠘⢦⡀                                                     ┃
+     5% ┤       ⠙⢦⡀                                                   ┃
+        │         ⠉⠲⣄⡀                                                ┃
+        │            ⠉⠲⢤⣀                                             ┃
+     3% ┤               ⠈⠉⠒⠦⣄⣀                                        ┃
+        │                    ⠈⠉⠓⠲⠤⣄⣀⡀                                 ┃
+        │                           ⠉⠉⠓⠒⠦⠤⣄⣀⡀                         ┃
+     2% ┤                                   ⠈⠉⠉⠒⠒⠲⠤⠤⣄⣀⣀⡀              ┃
+        │                                              ⠈⠉⠉⠙⠒⠒⠒⠦⠤⠤⢤⣀⣀⣀⣀┃
+        │                                                           ★ ┃
+        │                                                     0.0555% ┃
+        │                                                             ┃
+     1% ┤                                                             ┃
+        └┬───────────┬───────────┬───────────┬───────────┬───────────┬┚
+         0          20          40          60          80          100 erasures
+
+     Growth      Mean      Most  Typical    Mean   Worst  Lifetimes
+       rate  erasures  erasures    error   error   error  worn out
+    0.0555%      99.0        99    1.60%  -0.08%  -5.84%  none
+
+    Best: 0.0555% is the slowest growth that never wore out.
+    Its tally is typically off by 1.60%, or 16.0 years of turning.
+
+    Goal   within 5%, with a growth rate of 0.0555%
+    Needs  37 bytes
+    Score  995 of 1,000 lifetimes ended within 5%
+    Lasts  at up to 35 turns a minute, on 37 bytes
+
+    """
+  with_tool(() => expect_report("--within 5", expected))
+}
+
+test "a plan goes by the flash, pace, lifetimes and seed that are given" with scenarios {
+  expected = """
+    Wheel  60 turns a minute for 1,000 years: 31,557,600,000 turns
+    Flash  256 bytes and 100 erasures: enough to count to 206,140
+    Trial  100 lifetimes at each growth rate, from seed 7
+
+    Typical error     ● a growth rate, as measured     ★ the best     ⠤⠤ theory
+      3% ┤  ⠈⡆                                                         ┃ worn out
+         │   ⠸⡄                                                        ┃
+         │    ⢳⡀                                                       ┃
+         │     ⠳⡀                                                      ┃
+      2% ┤      ⠙⣄                                                     ┃
+         │       ⠈⠳⣄                                                   ┃
+         │         ⠈⠳⣄                                                 ┃
+         │           ⠈⠓⢤⡀                                              ┃
+         │              ⠉⠓⢤⣀                                           ┃
+         │                 ⠈⠙⠲⢤⣀                                       ┃
+      1% ┤                     ⠈⠙⠒⠦⢄⣀                                  ┃
+         │                          ⠈⠉⠓⠲⠤⣄⣀                            ┃
+         │                                 ⠉⠙⠒⠲⠤⢤⣀⣀   0.0098%          ┃
+         │                                        ⠈⠉⠙⠒★⠦⠤⢄⣀⣀⡀          ┃
+         │                                                  ⠉⠉⠙⠒⠒⠢⠤⠤⢄⣀⣀┃
+         │                                                             ┃
+    0.5% ┤                                                             ┃
+         └┬───────────┬───────────┬───────────┬───────────┬───────────┬┚
+          0          20          40          60          80          100 erasures
+
+     Growth      Mean      Most  Typical    Mean   Worst  Lifetimes
+       rate  erasures  erasures    error   error   error  worn out
+    0.0098%      74.0        74    0.72%  +0.06%  -1.66%  none
+
+    Best: 0.0098% is the slowest growth that never wore out.
+    Its tally is typically off by 0.72%, or 7.2 years of turning.
+
+    Goal   within 2.1%, with a growth rate of 0.0098%
+    Needs  192 bytes
+    Score  100 of 100 lifetimes ended within 2.1%
+    Lasts  at up to 11,252 turns a minute, on 256 bytes
+
+    """
+  with_tool(() => expect_report("-w 2.10 -f 256 -p 60 -n 100 -s 7", expected))
+}
+
+test "a plan for a byte less than is needed keeps the caution, and has a score" with scenarios {
+  expected = """
+    Wheel  30 turns a minute for 1,000 years: 15,778,800,000 turns
+    Flash  720 bytes and 100 erasures: enough to count to 581,052
+    Trial  50 lifetimes at each growth rate, from seed 108
+
+    Typical error     ● a growth rate, as measured     ★ the best     ⠤⠤ theory
+      2% ┤  ⢇                                                          ┃ worn out
+         │  ⠸⡄                                                         ┃
+         │   ⢳                                                         ┃
+         │   ⠈⢧                                                        ┃
+         │    ⠈⢧                                                       ┃
+         │      ⠳⡄                                                     ┃
+      1% ┤       ⠙⢦⡀                                                   ┃
+         │         ⠙⢦⡀                                                 ┃
+         │           ⠈⠳⢄⡀                                              ┃
+         │              ⠉⠳⢤⣀                                           ┃
+         │                 ⠈⠙⠲⢤⣀                                       ┃
+         │                      ⠉⠓⠲⢤⣀⡀                                 ┃
+    0.5% ┤                           ⠉⠙⠒⠲⠤⣄⣀⡀                          ┃
+         │                                  ⠉⠙⠒⠒⠤⠤⣄⣀⡀                  ┃
+         │                                          ⠉⠉⠙⠒⠒⠦⠤⢤⣀⣀⣀        ┃
+         │                                                    ⠈⠉⠉⠙⠒⠒⠲★⠤┃
+    0.3% ┤                                                    0.00222% ┃
+         └┬───────────┬───────────┬───────────┬───────────┬───────────┬┚
+          0          20          40          60          80          100 erasures
+
+      Growth      Mean      Most  Typical    Mean   Worst  Lifetimes
+        rate  erasures  erasures    error   error   error  worn out
+    0.00222%      99.1       100    0.32%  +0.04%  +0.76%  none
+
+    Best: 0.00222% is the slowest growth that never wore out.
+    Its tally is typically off by 0.32%, or 3.2 years of turning.
+    Caution: it reached the last erasure, so another lifetime could wear out.
+
+    Goal   within 1%, with a growth rate of 0.00222%
+    Needs  721 bytes
+    Score  50 of 50 lifetimes ended within 1%
+    Lasts  at up to 34 turns a minute, on 720 bytes
+
+    """
+  with_tool(() => expect_report("-w 1 -f 720 -n 50", expected))
+}
+
+test "a plan for 16 bytes that wear out has no score, and a slower pace" with scenarios {
+  expected = """
+    Wheel  30 turns a minute for 1,000 years: 15,778,800,000 turns
+    Flash  16 bytes and 100 erasures: enough to count to 12,220
+    Trial  1,000 lifetimes at each growth rate, from seed 108
+
+    Typical error     ● a growth rate, as measured     ★ the best     ⠤⠤ theory
+    20% ┤ ⢱                                                           ┃ worn out
+        │ ⠘⡄                                                          ┃ × 0.125%
+        │  ⢳                                                          ┃
+        │  ⠈⣇                                                         ┃
+        │   ⠘⣆                                                        ┃
+    10% ┤    ⠈⢧⡀                                                      ┃
+        │      ⠙⣄                                                     ┃
+        │       ⠈⠑⢦⡀                                                  ┃
+        │          ⠉⠳⢤⡀                                               ┃
+        │             ⠈⠓⠦⢄⣀                                           ┃
+     5% ┤                 ⠈⠙⠒⠦⢤⣀⡀                                     ┃
+        │                       ⠉⠙⠒⠦⠤⣄⣀⡀                              ┃
+        │                              ⠉⠉⠓⠒⠲⠤⠤⣀⣀⣀                     ┃
+     3% ┤                                       ⠈⠉⠉⠓⠒⠒⠦⠤⠤⣄⣀⣀⣀         ┃
+        │                                                   ⠈⠉⠉⠉⠓⠒⠒⠒⠦⠤┃
+        │                                                             ┃
+     2% ┤                                                             ┃
+        └┬───────────┬───────────┬───────────┬───────────┬───────────┬┚
+         0          20          40          60          80          100 erasures
+
+    Growth      Mean      Most  Typical   Mean  Worst  Lifetimes
+      rate  erasures  erasures    error  error  error  worn out
+    0.125%     100.0       100        -      -      -  1,000, from year 200
+
+    Every rate wore out. Try faster growth or more flash.
+
+    Goal   within 7.5%, with a growth rate of 0.125%
+    Needs  18 bytes
+    Lasts  at up to 5 turns a minute, on 16 bytes
+
+    """
+  with_tool(() => expect_report("-w 7.5 -f 16", expected))
+}
+
+test "a goal that no flash can meet is a result" with scenarios {
+  expected = """
+    Wheel  30 turns a minute for 1,000 years: 15,778,800,000 turns
+    Flash  4096 bytes and 100 erasures: enough to count to 3,308,860
+    Trial  10 lifetimes at each growth rate, from seed 108
+
+    Typical error     ● a growth rate, as measured     ★ the best     ⠤⠤ theory
+      1% ┤ ⢱                                                           ┃ worn out
+         │ ⠘⡄                                                          ┃ × 0.0002%
+         │  ⢳                                                          ┃
+         │  ⠈⢇                                                         ┃
+         │   ⠈⢆                                                        ┃
+    0.5% ┤    ⠈⢧⡀                                                      ┃
+         │      ⠙⢆                                                     ┃
+         │        ⠙⢦⡀                                                  ┃
+    0.3% ┤          ⠉⠳⢤⡀                                               ┃
+         │             ⠈⠓⠦⣄⡀                                           ┃
+         │                 ⠈⠙⠲⠤⣄⣀                                      ┃
+    0.2% ┤                      ⠈⠉⠓⠲⠤⢤⣀⡀                               ┃
+         │                             ⠉⠉⠓⠒⠲⠤⢤⣀⣀⡀                      ┃
+         │                                      ⠉⠉⠙⠒⠒⠲⠤⠤⢄⣀⣀⣀           ┃
+         │                                                 ⠈⠉⠉⠉⠒⠒⠒⠲⠤⠤⠤⣄┃
+         │                                                             ┃
+    0.1% ┤                                                             ┃
+         └┬───────────┬───────────┬───────────┬───────────┬───────────┬┚
+          0          20          40          60          80          100 erasures
+
+     Growth      Mean      Most  Typical   Mean  Worst  Lifetimes
+       rate  erasures  erasures    error  error  error  worn out
+    0.0002%     100.0       100        -      -      -  10, from year 24
+
+    Every rate wore out. Try faster growth or more flash.
+
+    Goal   within 0.3%, with a growth rate of 0.0002%
+    Needs  more than 4096 bytes
+    Lasts  at no pace, on 4096 bytes
+
+    """
+  with_tool(() => expect_report("-w 0.3 -n 10", expected))
+}
+
+test "the loosest goal needs the least flash, and lasts at every pace" with scenarios {
+  expected = """
+    Wheel  1 turn a minute for 1,000 years: 525,960,000 turns
+    Flash  2 bytes and 100 erasures: enough to count to 908
+    Trial  1 lifetime at each growth rate, from seed 108
+
+    Typical error     ● a growth rate, as measured     ★ the best     ⠤⠤ theory
+    50% ┤   ⢧                                                         ┃ worn out
+        │   ⠈⢆                                                        ┃
+        │    ⠈⢦                                                       ┃
+        │     ⠈⠳⣄                                                     ┃
+    30% ┤       ⠈⠲⣄                                                   ┃
+        │         ⠈⠳⢤⡀                                                ┃
+    20% ┤            ⠉⠓⠦⣀                                             ┃
+        │                ⠉⠓⠦⣄⣀                                        ┃
+        │                    ⠈⠉⠓⠲⠤⣄⣀                                  ┃
+        │                          ⠈⠉⠙⠒⠲⠤⢤⣀⣀⡀                         ┃
+        │                                   ⠉⠉⠓⠒⠲⠤⠤⢤⣀⣀⣀               ┃
+    10% ┤                                             ⠈⠉⠉⠙⠒⠒⠒⠦⠤⠤⢤⣀⣀⣀⡀ ┃
+        │      22.2%                                                ⠈⠉┃
+        │      ★                                                      ┃
+        │                                                             ┃
+        │                                                             ┃
+     5% ┤                                                             ┃
+        └┬───────────┬───────────┬───────────┬───────────┬───────────┬┚
+         0          20          40          60          80          100 erasures
+
+    Growth      Mean      Most  Typical    Mean   Worst  Lifetimes
+      rate  erasures  erasures    error   error   error  worn out
+     22.2%      10.0        10    7.23%  +7.23%  +7.23%  none
+
+    Best: 22.2% is the slowest growth that never wore out.
+    Its tally is typically off by 7.23%, or 72.3 years of turning.
+
+    Goal   within 100%, with a growth rate of 22.2%
+    Needs  2 bytes
+    Score  1 of 1 lifetime ended within 100%
+    Lasts  at up to 17,000,000 turns a minute, on 2 bytes
+
+    """
+  with_tool(() => expect_report("-w 100 -p 1 -n 1", expected))
+}
