@@ -47,3 +47,8 @@ grep -q ' 8, from year ' largest
 "$PROGRAM" --flash 2 --pace 1 --lifetimes 1 -g 1000 -g 5e-324 > extremes
 grep -q '^Best: 1000% ' extremes
 grep -q ' 1, from year 1$' extremes
+
+# The tightest goal, at the fastest pace, takes every lifetime to the end of the most flash.
+"$PROGRAM" --within 0.1 --pace 17000000 --lifetimes 8 > tightest
+grep -q '^Needs  more than 4096 bytes$' tightest
+grep -q '^Lasts  at no pace, on 4096 bytes$' tightest
