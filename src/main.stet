@@ -43,6 +43,21 @@ fn main() -> u8 uses settings, Console, Exit.quit, Log, Stdout {
         and (options.within is not none or setup.flash_size == (options.flash else 16))
         and setup.lifetimes == options.lifetimes
         and setup.seed == options.seed
+        and setup.goal == options.within
+    }
+  }
+
+  // With a goal, it's about the goal's rate alone. The flash is the one given, or else the one
+  // needed.
+  claim before report.render(_, setup, trials) {
+    any cli.read<Options>(_, _, _, _, _) returned options {
+      if options.within is some(within) {
+        last Plan.new returned chosen
+          and chosen.goal == within
+          and trials.size == 1
+          and identical(trials[0].growth, goal.growth_for(within))
+          and setup.flash_size == (options.flash else chosen.flash_needed else 4096)
+      }
     }
   }
 
@@ -69,9 +84,30 @@ fn main() -> u8 uses settings, Console, Exit.quit, Log, Stdout {
       == (trial.best(trials) is some(at) and trial.reaches_last_erasure(setup, trials[at].growth))
   }
 
-  // That report is what's printed.
+  // The plan goes by that report's own trial, so it has no score if one of those lifetimes wore
+  // out.
+  claim before report.render_plan(chosen, setup, tried) {
+    last Plan.new returned made
+      and identical(made, chosen)
+      and last report.render(_, reported, trials) returned _
+      and reported == setup
+      and identical(trials, [tried])
+      and identical(tried.growth, chosen.growth)
+      and setup.flash_size == chosen.flash_used
+      and (tried.outcome is :lasted(_)) == trial.always_lasts(setup, chosen.growth)
+  }
+
+  // That report is what's printed. If there's a goal, a blank line and the plan follow it.
   claim before io.write_stdout(text) {
-    last report.render returned rendered and text == rendered.bytes
+    any cli.read<Options>(_, _, _, _, _) returned options {
+      last report.render returned rendered
+        and if options.within is none {
+          text == rendered.bytes
+        } else {
+          last report.render_plan returned lines
+            and text == rendered.bytes + "\n".bytes + lines.bytes
+        }
+    }
   }
 
   // Valid options always lead to it, and it's all that they print. Only a failed write is an error.

@@ -84,20 +84,36 @@ const no_advice = "Every rate wore out. Try faster growth or more flash.\n"
 
 // `tried` is the report's own trial of the plan's rate.
 pub fn render_plan(plan: Plan, setup: Setup, tried: Trial) -> Text {
-  within = "within {F64(plan.goal)}%"
-  needs = if plan.flash_needed is some(size) { "{size}" } else { "more than {flash.max_size}" }
-  var text = "Goal   {within}, with a growth rate of {plan.growth}%\nNeeds  {needs} bytes\n"
-  if tried.outcome is :lasted(errors) {
-    lifetimes = setup.lifetimes.with_noun("lifetime")
-    text.add("Score  {errors.within_goal.with_commas()} of {lifetimes} ended {within}\n")
+  // A rate that wore out has just the other three lines, with no score.
+  claim if tried.outcome is :wore_out(_) {
+    result == goal_line(plan) + needs_line(plan) + lasts_line(plan)
   }
 
-  pace = match plan.fastest_pace {
-    some(fastest) => "up to {fastest.with_noun("turn")} a minute"
-    none => "no pace"
+  score = match tried.outcome {
+    :lasted(errors) => score_line(plan, errors.within_goal, setup.lifetimes)
+    :wore_out(_) => ""
   }
 
-  text + "Lasts  at {pace}, on {plan.flash_used} bytes\n"
+  goal_line(plan) + needs_line(plan) + score + lasts_line(plan)
+}
+
+fn goal_line(plan: Plan) -> Text {
+  "Goal   within {F64(plan.goal)}%, with a growth rate of {plan.growth}%\n"
+}
+
+fn needs_line(plan: Plan) -> Text {
+  size = plan.flash_needed else return "Needs  more than {flash.max_size} bytes\n"
+  "Needs  {size} bytes\n"
+}
+
+fn score_line(plan: Plan, within_goal: Int, lifetimes: Int) -> Text {
+  share = "{within_goal.with_commas()} of {lifetimes.with_noun("lifetime")}"
+  "Score  {share} ended within {F64(plan.goal)}%\n"
+}
+
+fn lasts_line(plan: Plan) -> Text {
+  pace = plan.fastest_pace else return "Lasts  at no pace, on {plan.flash_used} bytes\n"
+  "Lasts  at up to {pace.with_noun("turn")} a minute, on {plan.flash_used} bytes\n"
 }
 
 fn percent(fraction: F64) -> Text { "{(100.0 * fraction).to_fixed(2)}%" }
