@@ -47,8 +47,7 @@ fn main() -> u8 uses settings, Console, Exit.quit, Log, Stdout {
     }
   }
 
-  // With a goal, it's about the goal's rate alone. The flash is the one given, or else the one
-  // needed.
+  // With a goal, it has just that goal's rate, on the flash that was given or else the one needed.
   claim before report.render(_, setup, trials) {
     any cli.read<Options>(_, _, _, _, _) returned options {
       if options.within is some(within) {
@@ -84,8 +83,13 @@ fn main() -> u8 uses settings, Console, Exit.quit, Log, Stdout {
       == (trial.best(trials) is some(at) and trial.reaches_last_erasure(setup, trials[at].growth))
   }
 
-  // The plan goes by that report's own trial, so it has no score if one of those lifetimes wore
-  // out.
+  // The plan is for the report's turns, lifetimes and seed.
+  claim before report.render_plan(_, setup, _) {
+    last Plan.new(_, asked, _) returned _
+      and setup == Setup { ..asked, flash_size: setup.flash_size }
+  }
+
+  // The plan goes by that report's own trial, so it has no score if a lifetime wore out.
   claim before report.render_plan(chosen, setup, tried) {
     last Plan.new returned made
       and identical(made, chosen)

@@ -33,23 +33,58 @@ pub fn growth_to_reach(value: Int, turns: Int) -> Growth {
 
 // How long a counter waits at each value. All the lifetimes of one growth rate share this table, so
 // that a draw costs just one logarithm.
-pub type Waits { scales: List<F64> }
+pub type Waits { pub readonly growth: Growth, scales: List<F64> }
+  claim every value, scale in @scales { identical(scale, scale_at(@growth, value)) }
+
+spec fn scale_at(growth: Growth, value: Size) -> F64 {
+  opaque
+
+  -1.0 / (-(-F64(value) * (growth / 100.0).log1p()).exp()).log1p()
+}
 
 // Covers the values from 0 to `highest_value`.
 pub fn Waits.new(growth: Growth, highest_value: Size) -> Waits {
+  claim identical(result.growth, growth)
+
   log_base = (growth / 100.0).log1p()
   scales = List.filled_by(highest_value + 1, value => {
     chance = (-F64(value) * log_base).exp()
     -1.0 / (-chance).log1p()
   })
 
-  Waits { scales }
+  Waits { growth, scales }
+}
+
+// A generator's next float, and the generator after it.
+pub spec fn next_float(rng: random.Rng) -> (F64, random.Rng) {
+  opaque
+
+  var after = rng
+  number = after.float()
+  (number, after)
+}
+
+// The wait that a generator gives at this value, however many turns are left. One that's longer
+// than any lifetime is cut short, but is still longer.
+pub spec fn wait_at(growth: Growth, value: Size, rng: random.Rng) -> Int {
+  opaque
+
+  claim result >= 1
+
+  idle_turns = -(1.0 - next_float(rng).0).ln() * scale_at(growth, value)
+  1 + (idle_turns.to_int(0, 1 << 56) else (1 << 56))
 }
 
 // Draws the number of turns up to and including the one that raises a counter from `value`. Returns
 // none if that's more than `turns_left`.
 pub fn Waits.draw(self, value: Size, turns_left: Size, edit rng: random.Rng) -> Int? {
   claim if result is some(wait) { 1 <= wait <= turns_left }
+
+  // The turns that are left only decide whether the wait is used.
+  claim match result {
+    some(wait) => wait == wait_at(@growth, value, old rng) and identical(rng, next_float(old rng).1)
+    none => wait_at(@growth, value, old rng) > turns_left
+  }
 
   if turns_left == 0 { return none }
 

@@ -16,9 +16,27 @@ pub data Plan {
   fastest_pace: Pace?,  // This is none if the flash used wears out at every pace.
 }
 
-// The plan is for the setup's turns, lifetimes and seed, but chooses its own flash if none is
-// given.
+spec fn at_pace(pace: Pace, flash_size: FlashSize, setup: Setup) -> Setup {
+  Setup { ..setup, turns: pace * 60 * 24 * 365_250, flash_size, goal: none }
+}
+
+// The plan goes by the setup's turns, lifetimes and seed, and not by its flash.
 pub fn Plan.new(goal: Goal, setup: Setup, flash_given: FlashSize?) -> Plan {
+  // An ordinary trial has no loss or caution on the flash needed or more, and has one on any less.
+  claim every size in 2..=4096 {
+    if trial.run(Setup { ..setup, flash_size: size, goal: none }, result.growth) returns tried {
+      (tried.outcome is :lasted(_) and tried.most_erasures < 100)
+        == (result.flash_needed is some(needed) and size >= needed)
+    }
+  }
+
+  // On the flash used, an ordinary trial lasts up to the plan's pace, and at none above it.
+  claim every pace in 1..=17_000_000 {
+    if trial.run(at_pace(pace, result.flash_used, setup), result.growth) returns tried {
+      (tried.outcome is :lasted(_)) == (result.fastest_pace is some(fastest) and pace <= fastest)
+    }
+  }
+
   growth = growth_for(goal)
   flash_needed = least_flash(setup, growth)
   flash_used = flash_given else flash_needed else flash.max_size
@@ -26,8 +44,32 @@ pub fn Plan.new(goal: Goal, setup: Setup, flash_given: FlashSize?) -> Plan {
   Plan { goal, growth, flash_needed, flash_used, fastest_pace }
 }
 
+spec fn has_margin_on(size: FlashSize, setup: Setup, growth: UsableGrowth) -> Bool {
+  not trial.any_reaches(
+    tally.last_erasure_at(size),
+    setup.turns,
+    growth,
+    setup.seed,
+    setup.lifetimes,
+  )
+}
+
+spec fn lasts_at_pace(pace: Pace, setup: Setup, growth: UsableGrowth) -> Bool {
+  not trial.any_reaches(
+    tally.highest_value(setup.flash_size) + 1,
+    wheel.lifetime_turns(pace),
+    growth,
+    setup.seed,
+    setup.lifetimes,
+  )
+}
+
 // The least flash on which none of the lifetimes reaches its hundredth erasure.
 fn least_flash(setup: Setup, growth: UsableGrowth) -> FlashSize? {
+  claim every size in 2..=4096 {
+    has_margin_on(size, setup, growth) == (result is some(needed) and size >= needed)
+  }
+
   highest = trial.highest_value(Setup { ..setup, flash_size: flash.max_size }, growth)
   for size in 2..=flash.max_size {
     if highest < tally.last_erasure_at(size) { return size }
@@ -38,6 +80,10 @@ fn least_flash(setup: Setup, growth: UsableGrowth) -> FlashSize? {
 
 // The fastest pace at which none of the lifetimes wears out, on the setup's flash.
 fn fastest_lasting_pace(setup: Setup, growth: UsableGrowth) -> Pace? {
+  claim every pace in 1..=17_000_000 {
+    lasts_at_pace(pace, setup, growth) == (result is some(fastest) and pace <= fastest)
+  }
+
   at_full_pace = Setup { ..setup, turns: wheel.lifetime_turns(wheel.max_pace) }
   match trial.run(at_full_pace, growth).outcome {
     :lasted(_) => wheel.max_pace

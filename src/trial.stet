@@ -66,6 +66,9 @@ fn Totals.of(life: Lifetime, growth: UsableGrowth, setup: Setup) -> Totals {
 }
 
 fn Totals.add(edit self, other: Totals) {
+  claim @most_erasures == max(old @most_erasures, other.most_erasures)
+  claim @highest_value == max(old @highest_value, other.highest_value)
+
   @erasures += other.erasures
   @most_erasures = max(@most_erasures, other.most_erasures)
   @highest_value = max(@highest_value, other.highest_value)
@@ -95,6 +98,14 @@ fn nth_lifetime(setup: Setup, waits: Waits, index: Int) -> Lifetime {
       and identical(used, waits)
       and life == result
   }
+
+  claim lifetime.follows_its_waits(
+    result,
+    setup.turns,
+    setup.flash_size,
+    waits.growth,
+    random.stream(setup.seed, index),
+  )
 
   var rng = random.stream(setup.seed, index)
   lifetime.live(setup.turns, setup.flash_size, waits, edit rng)
@@ -128,6 +139,35 @@ spec fn is_most_erasures_of(most: Int, setup: Setup, waits: Waits, first: Int, e
     and every index in first..end { erasures_in(setup, waits, index) <= most }
 }
 
+spec fn value_in(setup: Setup, waits: Waits, index: Int) -> Int {
+  nth_lifetime(setup, waits, index).value
+}
+
+// Whether this is the highest value of any lifetime in `first..end`, or 0 if there are none.
+spec fn is_highest_value_of(
+  highest: Int,
+  setup: Setup,
+  waits: Waits,
+  first: Int,
+  end: Int,
+) -> Bool {
+  (highest == 0 or any index in first..end { value_in(setup, waits, index) == highest })
+    and highest >= 0
+    and every index in first..end { value_in(setup, waits, index) <= highest }
+}
+
+spec fn all_follow_their_waits(setup: Setup, waits: Waits, first: Int, end: Int) -> Bool {
+  every index in first..end {
+    lifetime.follows_its_waits(
+      nth_lifetime(setup, waits, index),
+      setup.turns,
+      setup.flash_size,
+      waits.growth,
+      random.stream(setup.seed, index),
+    )
+  }
+}
+
 // This is fixed, so that the sums of floats don't depend on how many cores there are.
 const batch_count = 64
 
@@ -141,13 +181,20 @@ fn run_batch(setup: Setup, growth: UsableGrowth, waits: Waits, first: Int, end: 
 
   claim are_losses_of(result.losses, setup, waits, first, end)
   claim is_most_erasures_of(result.most_erasures, setup, waits, first, end)
+  claim is_highest_value_of(result.highest_value, setup, waits, first, end)
+  claim all_follow_their_waits(setup, waits, first, end)
 
   var totals = Totals {}
   for index in first..end {
     invariant are_losses_of(totals.losses, setup, waits, first, index)
     invariant is_most_erasures_of(totals.most_erasures, setup, waits, first, index)
+    invariant is_highest_value_of(totals.highest_value, setup, waits, first, index)
+    invariant all_follow_their_waits(setup, waits, first, index)
 
-    totals.add(Totals.of(nth_lifetime(setup, waits, index), growth, setup))
+    life = nth_lifetime(setup, waits, index)
+    prove life.erasures == erasures_in(setup, waits, index)
+      and life.value == value_in(setup, waits, index)
+    totals.add(Totals.of(life, growth, setup))
   }
 
   totals
@@ -156,6 +203,8 @@ fn run_batch(setup: Setup, growth: UsableGrowth, waits: Waits, first: Int, end: 
 fn run_batches(setup: Setup, growth: UsableGrowth, waits: Waits) -> Totals {
   claim are_losses_of(result.losses, setup, waits, 0, setup.lifetimes)
   claim is_most_erasures_of(result.most_erasures, setup, waits, 0, setup.lifetimes)
+  claim is_highest_value_of(result.highest_value, setup, waits, 0, setup.lifetimes)
+  claim all_follow_their_waits(setup, waits, 0, setup.lifetimes)
 
   batches = parallel.filled_by(batch_count, batch => {
     first = batch_start(setup.lifetimes, batch)
@@ -172,6 +221,14 @@ fn run_batches(setup: Setup, growth: UsableGrowth, waits: Waits) -> Totals {
       0,
       batch_start(setup.lifetimes, batch),
     )
+    invariant is_highest_value_of(
+      totals.highest_value,
+      setup,
+      waits,
+      0,
+      batch_start(setup.lifetimes, batch),
+    )
+    invariant all_follow_their_waits(setup, waits, 0, batch_start(setup.lifetimes, batch))
 
     totals.add(more)
   }
@@ -184,6 +241,7 @@ fn waits_for(setup: Setup, growth: UsableGrowth) -> Waits {
   claim last Waits.new(rate, _) returned made
     and identical(rate, growth)
     and identical(made, result)
+  claim identical(result.growth, growth)
 
   Waits.new(growth, tally.highest_value(setup.flash_size))
 }
@@ -198,12 +256,44 @@ pub spec fn reaches_last_erasure(setup: Setup, growth: UsableGrowth) -> Bool {
   any index in 0..setup.lifetimes { erasures_in(setup, waits_for(setup, growth), index) == 100 }
 }
 
+// Whether any of a seed's lifetimes would count as far as `value` in so many turns, if its flash
+// had no limit. This is what trials on different flash, or at different paces, have in common.
+pub spec fn any_reaches(
+  value: Size,
+  turns: Int,
+  growth: UsableGrowth,
+  seed: u64,
+  lifetimes: Int,
+) -> Bool {
+  any index in 0..lifetimes {
+    lifetime.turn_reaching(value, growth, random.stream(seed, index)) <= turns
+  }
+}
+
 pub fn run(setup: Setup, growth: UsableGrowth) -> Trial {
   claim identical(result.growth, growth)
   claim (result.outcome is :lasted(_)) == always_lasts(setup, growth)
   claim (result.most_erasures == 100) == reaches_last_erasure(setup, growth)
   claim if result.outcome is :wore_out(losses) {
     are_losses_of(losses, setup, waits_for(setup, growth), 0, setup.lifetimes)
+  }
+
+  // The same outcomes, in terms that hold for any flash and any number of turns.
+  spec too_high = tally.highest_value(setup.flash_size) + 1
+  claim (result.outcome is :wore_out(_))
+    == any_reaches(too_high, setup.turns, growth, setup.seed, setup.lifetimes)
+  claim (result.most_erasures == 100) == any_reaches(
+    tally.last_erasure_at(setup.flash_size),
+    setup.turns,
+    growth,
+    setup.seed,
+    setup.lifetimes,
+  )
+  claim if result.outcome is :wore_out(losses) {
+    result.most_erasures == 100
+      and losses.earliest_turn <= setup.turns
+      and any_reaches(too_high, losses.earliest_turn, growth, setup.seed, setup.lifetimes)
+      and not any_reaches(too_high, losses.earliest_turn - 1, growth, setup.seed, setup.lifetimes)
   }
 
   totals = run_batches(setup, growth, waits_for(setup, growth))
@@ -224,6 +314,10 @@ pub fn run(setup: Setup, growth: UsableGrowth) -> Trial {
 
 // The highest value that any of the setup's lifetimes leaves on its flash, at this growth rate.
 pub fn highest_value(setup: Setup, growth: UsableGrowth) -> Int {
+  claim every value in 1..=tally.highest_value(setup.flash_size) {
+    (result >= value) == any_reaches(value, setup.turns, growth, setup.seed, setup.lifetimes)
+  }
+
   run_batches(setup, growth, waits_for(setup, growth)).highest_value
 }
 
