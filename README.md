@@ -58,11 +58,31 @@ Errors compare the final estimate with the true count. The typical error is thei
 
 This is a simple rule that goes by the lifetimes tried, so with very few of them its absence promises little. Run more lifetimes before you trust a rate near the edge. Growth far above 100% needs more of them too, since its rare, huge overcounts are what bring the average back to the true count. That's why a rate above 1000% is refused.
 
+## Planning a wheel
+To start from a promise, such as "right to within 5%", give it as a goal:
+
+    tmp/prayer-wheel --within 5
+
+That prints the ordinary report for one rate, and then a plan:
+
+    Goal   within 5%, with a growth rate of 0.0555%
+    Needs  37 bytes
+    Score  995 of 1,000 lifetimes ended within 5%
+    Lasts  at up to 35 turns a minute, on 37 bytes
+
+- **Goal.** The rate lets the goal cover three typical errors, so a few lifetimes may still miss it. It's the goal squared and divided by 450, rounded down to three significant digits.
+- **Needs** is the least flash on which none of the lifetimes reaches its hundredth erasure, or "more than 4096 bytes". The report is for that flash, or for 4096 bytes if none is enough. To check a chip that you already have, give its size with `--flash`, which doesn't change what's needed.
+- **Score** counts the report's lifetimes whose final error, in either direction, is at most the goal. It's left out if any of them wore out.
+- **Lasts** is the fastest pace, up to 17,000,000, at which none of the lifetimes wears out on the report's flash. Reaching the hundredth erasure counts as lasting. If the chip is too small, this is below your own pace, or "no pace".
+
+Needs and Lasts go by the lifetimes tried. More lifetimes, or another seed, can call for more flash or a slower pace. Lasts leaves no margin at all, so run more lifetimes before you turn a wheel that fast.
+
 ## Options
 | Option | Default | Meaning |
 |-|-|-|
 | `-g`, `--growth PERCENT` | ten rates that suit the flash and pace | A rate to try, from 0 to 1000, which can be repeated. 0 counts exactly, and 100 is Morris's doubling counter |
-| `-f`, `--flash BYTES` | 16 | The size of the flash, from 2 to 4096 |
+| `-w`, `--within PERCENT` | no plan | The goal to plan for, from 0.1 to 100 in steps of 0.01. It can't be used with `--growth` |
+| `-f`, `--flash BYTES` | 16, or what a goal needs | The size of the flash, from 2 to 4096 |
 | `-p`, `--pace TURNS` | 30 | Turns per minute, from 1 to 17,000,000 |
 | `-n`, `--lifetimes COUNT` | 1000 | Lifetimes at each rate |
 | `-s`, `--seed NUMBER` | 108 | The same seed gives the same report, on any number of cores |
@@ -70,12 +90,13 @@ This is a simple rule that goes by the lifetimes tried, so with very few of them
     tmp/prayer-wheel --flash 2 --pace 5                  # a slow wheel, with two bytes
     tmp/prayer-wheel -g 0.14 -g 0.139 -g 0.138 -n 10000  # a closer look at the edge
 
-On four cores, the default run takes a quarter of a second. The time grows with the flash and the lifetimes, to about a minute for 4096 bytes.
+On four cores, the default run takes a quarter of a second. The time grows with the flash and the lifetimes, to about a minute for 4096 bytes. A plan runs three trials of its rate, which take about six seconds for `--within 1`, and up to a minute for the tightest goals.
 
 ## How it works
 - **The counter.** With a growth rate of a, a counter that holds c goes up on each turn with probability (1 + a)^-c, and stands for ((1 + a)^c - 1) / a turns. In theory, that's typically off by √(a / 2) of the count.
 - **Skipping ahead.** The wait for the next increment is geometric, so it's drawn directly. A lifetime takes thousands of steps in place of billions.
 - **The flash.** One byte counts the erasures, and each increment clears one bit of the rest. The flash is erased only when none is left. Every increment is written to it, and the final estimate is read from its bytes. Power cuts aren't simulated. The scrap is one erase block, so a cut just after an erasure would lose a real wheel's tally.
+- **Planning.** A lifetime draws the same waits on any flash and at any pace, which only decide where it stops. So one trial on the most flash gives the size needed, and one at the fastest pace gives the first turn on which the chip wears out.
 
 ## What's proved, and what's tested
 Proved, for every choice of options:
@@ -86,7 +107,11 @@ Proved, for every choice of options:
 - A rate's summary says that it lasted exactly when every one of its lifetimes did, through the batches and their merging. Otherwise it has the right number of losses, and the turn of the earliest. Its most erasures is 100 exactly when one of its lifetimes reached the hundredth. Its other figures are only tested.
 - The printed report ends by advising the slowest rate tried of which no lifetime wore out, or, if there's none, by saying that every rate wore out. Those lifetimes have the flash, pace and count that were asked for, and draw from that rate's waits. If you name rates, just those are tried, in your order. The ten default rates, which random numbers each lifetime gets, and the advice's wording and its figures for the error are only tested.
 - The caution is the report's last line exactly when a rate is advised, and reached its hundredth erasure in at least one of those lifetimes. Its wording is only tested.
-- With valid options, the program writes the report once, and nothing else to standard output. It exits with 0 exactly when that write succeeds.
+- With a goal, the report is for the goal's one rate, on the flash that you gave, or else the flash needed, or else 4096 bytes. Working out that rate is only tested.
+- At the plan's rate, with your pace, lifetimes and seed, an ordinary run has neither a worn-out lifetime nor a hundredth erasure on the flash needed or more, and has one or the other on any less. If no size is found, none is enough.
+- On the flash used, an ordinary run wears nothing out at the Lasts pace or below, and wears something out at every faster one. If no pace is found, every pace wears something out.
+- If any of the report's lifetimes wore out, the plan has just its Goal, Needs and Lasts lines. The score's count, and how each of the plan's lines words its figures, are only tested.
+- With valid options, the program writes the report once, then a blank line and the plan if there's a goal, and nothing else to standard output. It exits with 0 exactly when that write succeeds.
 
 The proofs are about runs that finish without a panic, and rely on the claims of Stet's own libraries. The compiler also checks that the program uses no clock, file, environment variable or outside source of randomness.
 
@@ -98,4 +123,5 @@ Only tested, with fixed seeds for the statistics:
 - Estimates average out near the true count, with the spread that theory gives, over a whole millennium: with the defaults, at the fastest pace and on the most flash. The average is also tested at four rates from 100% to 1000%.
 - The printed chart and table, read back as text, show the trials that the options ask for, and each label is nearer to its own point than to any other. The report at the top of this page is the one that the program prints.
 - The plot has one star when a rate is advised, at that rate's point, and none otherwise.
+- The rate for each of the 9,991 goals. The plan on this page is the one that the program prints, and `--within 1` takes at most four times as long as its ordinary report.
 - The default rates, of which the fastest is 760%, and that a seed repeats its report, on one core or three.

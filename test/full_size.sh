@@ -28,6 +28,10 @@ agrees_with_theory default 8 1000 0.1
 # The default seed gives the very report that README.md shows.
 awk '/^```/ { inside = !inside; next } inside' "$(dirname "$0")/../README.md" | diff - default
 
+# It gives the plan that README.md shows, too.
+"$PROGRAM" --within 5 | tail -n 4 > plan
+sed -nE 's/^    ((Goal|Needs|Score|Lasts)  )/\1/p' "$(dirname "$0")/../README.md" | diff - plan
+
 # At the fastest pace, the last steps have chances below a float's last place. Fast growth has rare,
 # huge errors, so its typical error is noisier.
 "$PROGRAM" --flash 2 --pace 17000000 --lifetimes 20000 > fastest
