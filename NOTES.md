@@ -1,7 +1,8 @@
 # Notes
 
 ## Open questions
-None.
+- **What should `--shift` say when the nearest shift wears out?** The ticket asks for the nearest, "whether that's faster or slower", but a slower one often wears out, and rule 6 forbids advising it. With `--flash 18`, the best rate is 0.125%, and the nearest is 1/1024, which wears out. Rule 6 wins, and the next faster shift that lasts is given, here 1/512. The other choice is `Shift  none`, which would leave the maker with no rate.
+- **Should a shift have a caution of its own?** Its rate can last and yet reach the hundredth erasure when the best rate doesn't, as with `--flash 22 --lifetimes 20`. The ticket puts the star and the caution in the ordinary report, and just the shift after it. So rules 9 and 10 are taken to be about the report's best rate, and a shift gets no caution.
 
 ## Rules that must always hold
 1. Between erasures, the flash only clears bits.
@@ -17,6 +18,8 @@ None.
 11. With the plan's rate and my pace, lifetimes and seed, an ordinary run on the flash needed has neither a worn-out lifetime nor a caution. One byte fewer, where that's allowed, has one or the other.
 12. An ordinary run on the flash used wears nothing out at the Lasts pace. One turn a minute faster, where that's allowed, wears something out.
 13. I'm never shown a score for a rate that wore out.
+14. The shift's error is the one that an ordinary run of its rate shows.
+15. With `--shift`, the report above the blank line is exactly what I get without it.
 
 ## Other rules
 - A year is 365.25 days, the wheel never rests, and years are counted from 1.
@@ -28,3 +31,5 @@ None.
 - A plan's percents print as the table's rates do. Its lifetimes and turns have commas and singulars, and its bytes have no commas.
 - A goal that can't be met is a result, so the exit code is 0.
 - `--within 1` takes at most four times as long as its ordinary report.
+- `--shift` gives the shift whose rate is nearest to the best rate by ratio. If that wears out in any lifetime, it gives the next faster one that doesn't, by rule 6.
+- `--shift` with `--within` is refused by a message that names `--shift`, even if `--growth` is given too.
