@@ -1,0 +1,27 @@
+// Growth rates that firmware can work with by a bit shift: 1/1, 1/2, 1/4 and so on.
+import ./trial { UsableGrowth }
+
+pub type Shift = Int where it >= 0
+
+// A shift's rate is one over this.
+pub fn denominator(shift: Shift) -> Int { 1 << shift }
+
+// This is exact, so it's the very rate that `--growth` reads from the same percent.
+pub fn growth_of(shift: Shift) -> UsableGrowth { 100.0 / F64(denominator(shift)) }
+
+// By ratio, 100 / √2 is halfway from shift 0's rate to shift 1's. This is the first float above it,
+// and halving it is exact, so no rate is rounded to the wrong side.
+const slowest_for_shift_zero = 70.71067811865476
+
+// The shift whose rate is nearest to this one, by ratio.
+fn nearest(growth: UsableGrowth) -> Shift {
+  require growth > 0.0
+
+  var shift = 0, slowest = slowest_for_shift_zero
+  while growth < slowest {
+    shift += 1
+    slowest /= 2.0
+  }
+
+  shift
+}
