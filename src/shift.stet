@@ -1,5 +1,5 @@
 // Growth rates that firmware can work with by a bit shift: 1/1, 1/2, 1/4 and so on.
-import ./trial { UsableGrowth }
+import ./trial { Setup, Trial, UsableGrowth }
 
 pub type Shift = Int where it >= 0
 
@@ -24,4 +24,21 @@ fn nearest(growth: UsableGrowth) -> Shift {
   }
 
   shift
+}
+
+// A shift to use, and the typical error of its own rate, as a fraction of the true count.
+pub data Recommendation { shift: Shift, typical_error: F64 }
+
+// The shift that's nearest to the best of the report's `trials`. It may be slower than the best,
+// and wear out. Such a rate is never advised, so then this gives the next faster one that lasts.
+pub fn recommend(setup: Setup, trials: [Trial]) -> Recommendation? {
+  // The best rate lasted, so it's above 0: no flash can count a millennium exactly.
+  best = trials[try trial.best(trials)]
+  for shift in reverse 0..=nearest(best.growth) {
+    if trial.run(setup, growth_of(shift)).outcome is :lasted(errors) {
+      return Recommendation { shift, typical_error: errors.typical }
+    }
+  }
+
+  none
 }
