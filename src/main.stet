@@ -5,6 +5,7 @@ import ./goal { Goal }
 import ./ladder
 import ./plan { Plan }
 import ./report
+import ./shift
 import ./trial { LifetimeCount, Setup, Trial, UsableGrowth }
 import ./wheel { Pace }
 
@@ -13,15 +14,19 @@ import ./wheel { Pace }
 data Options {
   growth: List<UsableGrowth>,       // a growth rate to try, in place of the usual ten
   within: Goal?,                    // plan a wheel whose tally is right to within this much
+  shift: Bool,                      // recommend a rate that firmware can do with a bit shift
   flash: FlashSize?,                // the size of the flash (16 by default, or what --within needs)
   pace: Pace = 30,                  // turns per minute
   lifetimes: LifetimeCount = 1000,  // lifetimes to simulate at each rate
   seed: u64 = 108,                  // the same seed gives the same report
-} where within is none or growth.is_empty(), "--within can't be used with --growth"
+}
+  where within is none or not shift, "--shift can't be used with --within",
+    within is none or growth.is_empty(), "--within can't be used with --growth"
 
 Options is cli.Cli {
   growth as "-g --growth PERCENT",
   within as "-w --within PERCENT",
+  shift as "--shift",
   flash as "-f --flash BYTES",
   pace as "-p --pace TURNS",
   lifetimes as "-n --lifetimes COUNT",
@@ -101,11 +106,14 @@ fn main() -> u8 uses settings, Console, Exit.quit, Log, Stdout {
       and (tried.outcome is :lasted(_)) == trial.always_lasts(setup, chosen.growth)
   }
 
-  // That report is what's printed. If there's a goal, a blank line and the plan follow it.
+  // That report is what's printed. A blank line and the plan or the shift follow it, if asked for.
   claim before io.write_stdout(text) {
     any cli.read<Options>(_, _, _, _, _) returned options {
       last report.render returned rendered
-        and if options.within is none {
+        and if options.shift {
+          last report.render_shift returned line
+            and text == rendered.bytes + "\n".bytes + line.bytes
+        } else if options.within is none {
           text == rendered.bytes
         } else {
           last report.render_plan returned lines
@@ -148,6 +156,10 @@ fn main() -> u8 uses settings, Console, Exit.quit, Log, Stdout {
   var output = report.render(options.pace, setup, trials)
   if planned is some(chosen) {
     output += "\n" + report.render_plan(chosen, setup, trials[0])
+  }
+
+  if options.shift {
+    output += "\n" + report.render_shift(shift.recommend(setup, trials))
   }
 
   io.write_stdout(output) catch e {

@@ -225,6 +225,55 @@ test "an ordinary run lasts at the plan's pace, and not a turn a minute faster" 
   })
 }
 
+test "a shift can't be asked for together with a goal" with scenarios {
+  options = each("-w 5 --shift", "--shift --within 5", "-w 5 -g 1 --shift")
+  with_tool(() => {
+    result = run_command(options)
+    expect result.exit_code == 2 and result.stdout == ""
+    expect result.stderr == "prayer-wheel: --shift can't be used with --within (see --help)\n"
+  })
+}
+
+test "the help lists --shift, which has no short form and takes no value" with scenarios {
+  with_tool(() => {
+    help = run_command("--help").stdout
+    expect help.lines().any(line => line.trim().starts_with("--shift  "))
+
+    result = run_command("--shift 9")
+    expect result.exit_code == 2 and result.stdout == ""
+  })
+}
+
+test "a shift follows the ordinary report, lasts, and has an ordinary run's error" (
+  seed: u64,
+  pace: Pace,
+) with scenarios {
+  trying = "-f {each(2, 3, 4)} -p {pace} -n 3 -s {seed}"
+  with_tool(() => {
+    result = run_command("{trying} --shift")
+    expect result.exit_code == 0 and result.stderr == ""
+    line = result.stdout.strip_prefix(run_command(trying).stdout + "\n")
+      else panic("the ordinary report should come first")
+    ["Shift", _, "use", "a", "growth", "rate", "of", fraction, "typically", "off", "by", error] =
+      line.words().list() else panic("one of the usual ten rates lasts, so there's a shift")
+    denominator =
+      fraction.trim_prefix("1/").trim_suffix(",").to_float() else panic("the rate is a fraction")
+
+    ordinary = run_command("{trying} -g {100.0 / denominator}").stdout
+    expect not wore_out(ordinary) and ordinary.contains("Its tally is typically off by {error}, ")
+  })
+}
+
+test "a shift that wears out isn't advised, though it's the nearest" with scenarios {
+  with_tool(() => {
+    expect wore_out(run_command("-f 18 -n 20 -g 0.09765625").stdout)
+
+    output = run_command("-f 18 -n 20 --shift").stdout
+    expect output.contains("\nBest: 0.125% ")
+    expect output.contains("\n\nShift  9: use a growth rate of 1/512, ")
+  })
+}
+
 // The rest of these tests compare whole reports, character for character.
 fn expect_report(options: Str, expected: Str) {
   result = run_command(options)

@@ -4,6 +4,7 @@ import ./chart
 import ./flash
 import ./morris { Growth }
 import ./plan { Plan }
+import ./shift { Recommendation }
 import ./tally
 import ./trial { Setup, Trial }
 import ./wheel { Pace }
@@ -114,6 +115,13 @@ fn score_line(plan: Plan, within_goal: Int, lifetimes: Int) -> Text {
 fn lasts_line(plan: Plan) -> Text {
   pace = plan.fastest_pace else return "Lasts  at no pace, on {plan.flash_used} bytes\n"
   "Lasts  at up to {pace.with_noun("turn")} a minute, on {plan.flash_used} bytes\n"
+}
+
+pub fn render_shift(recommended: Recommendation?) -> Text {
+  chosen = recommended else return "Shift  none\n"
+  rate = "1/{shift.denominator(chosen.shift)}"
+  error = percent(chosen.typical_error)
+  "Shift  {chosen.shift}: use a growth rate of {rate}, typically off by {error}\n"
 }
 
 fn percent(fraction: F64) -> Text { "{(100.0 * fraction).to_fixed(2)}%" }

@@ -129,3 +129,9 @@ test "every goal prints as it was typed, less its trailing zeros" {
     expect plan_lines(Plan { ..planned, goal })[0].starts_with("Goal   within {shown}%, ")
   }
 }
+
+test "a shift's fraction has no commas, and its error prints as in the table" {
+  expect render_shift(Recommendation { shift: 19, typical_error: 0.000_96 })
+    == "Shift  19: use a growth rate of 1/524288, typically off by 0.10%\n"
+  expect render_shift(none) == "Shift  none\n"
+}
