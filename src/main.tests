@@ -771,3 +771,294 @@ test "the loosest goal needs the least flash, and lasts at every pace" with scen
     """
   with_tool(() => expect_report("-w 100 -p 1 -n 1", expected))
 }
+
+test "the usual ten rates lead to a shift of 9" with scenarios {
+  expected = """
+    Wheel  30 turns a minute for 1,000 years: 15,778,800,000 turns
+    Flash  16 bytes and 100 erasures: enough to count to 12,220
+    Trial  1,000 lifetimes at each growth rate, from seed 108
+
+    Typical error     ● a growth rate, as measured     ★ the best     ⠤⠤ theory
+    30% ┤⢰                                                            ┃ worn out
+        │ ⡇                                                           ┃ × 0.138%
+    20% ┤ ● 9%                                                        ┃ × 0.125%
+        │ ⠸⡀                                                          ┃
+        │  ⢧                                                          ┃
+        │  ⠈● 3.3%                                                    ┃
+    10% ┤   ⠈⢧⡀                                                       ┃
+        │     ⠙● 1.6%                                                 ┃
+        │       ⠙⢦⡀  0.76%                                            ┃
+        │         ⠈⠓⠦●                                                ┃
+        │             ⠉⠓⠦⢄⣀   0.42%                                   ┃
+     5% ┤                 ⠈⠉⠓⠲●⢤⣀⡀        0.26%                       ┃
+        │                        ⠉⠉⠓⠒⠲⠤⢤⣀⣀●           0.19%           ┃
+        │                                 ⠈⠉⠉⠓⠒⠒⠦⠤⠤⢄⣀⣀●       0.143%  ┃
+     3% ┤                                              ⠉⠉⠉⠙⠒⠒⠒⠲⠤⠤⠤⠤★⣀⣀┃
+        │                                                             ┃
+     2% ┤                                                             ┃
+        └┬───────────┬───────────┬───────────┬───────────┬───────────┬┚
+         0          20          40          60          80          100 erasures
+
+    Growth      Mean      Most  Typical    Mean    Worst  Lifetimes
+      rate  erasures  erasures    error   error    error  worn out
+        9%       1.9         2   21.00%  -0.34%  +90.18%  none
+      3.3%       5.0         5   12.36%  -0.10%  +51.61%  none
+      1.6%       9.9        10    8.74%  -0.31%  +31.35%  none
+     0.76%      20.0        20    6.24%  -0.13%  +22.72%  none
+     0.42%      35.0        35    4.58%  -0.23%  +18.29%  none
+     0.26%      55.0        56    3.63%  +0.03%  +10.96%  none
+     0.19%      74.4        75    3.12%  +0.07%   +9.40%  none
+    0.143%      97.3        98    2.60%  +0.03%   +7.73%  none
+    0.138%     100.0       100        -       -        -  952, from year 882
+    0.125%     100.0       100        -       -        -  1,000, from year 200
+
+    Best: 0.143% is the slowest growth that never wore out.
+    Its tally is typically off by 2.60%, or 26.0 years of turning.
+
+    Shift  9: use a growth rate of 1/512, typically off by 3.10%
+
+    """
+  with_tool(() => expect_report("--shift", expected))
+}
+
+test "35.35% is nearer to 1/4 than to 1/2" with scenarios {
+  expected = """
+    Wheel  30 turns a minute for 1,000 years: 15,778,800,000 turns
+    Flash  16 bytes and 100 erasures: enough to count to 12,220
+    Trial  100 lifetimes at each growth rate, from seed 108
+
+    Typical error     ● a growth rate, as measured     ★ the best     ⠤⠤ theory
+    50% ┤⠠                                                            ┃ worn out
+        │★ 35.35%                                                     ┃
+        │⢨                                                            ┃
+    30% ┤⠘⡄                                                           ┃
+        │ ⣇                                                           ┃
+    20% ┤ ⠸⡀                                                          ┃
+        │  ⢳                                                          ┃
+        │   ⢳⡀                                                        ┃
+    10% ┤    ⠙⢦⡀                                                      ┃
+        │      ⠙⠦⣄                                                    ┃
+        │        ⠈⠙⠲⢤⣀                                                ┃
+     5% ┤            ⠈⠉⠓⠢⠤⣀⣀                                          ┃
+        │                  ⠈⠉⠑⠒⠲⠤⢤⣀⣀⡀                                 ┃
+        │                           ⠉⠉⠙⠒⠒⠲⠤⠤⠤⣄⣀⣀⣀                     ┃
+     3% ┤                                       ⠈⠉⠉⠉⠙⠒⠒⠒⠲⠤⠤⠤⠤⢤⣀⣀⣀⣀⣀   ┃
+        │                                                         ⠈⠉⠉⠉┃
+     2% ┤                                                             ┃
+        └┬───────────┬───────────┬───────────┬───────────┬───────────┬┚
+         0          20          40          60          80          100 erasures
+
+    Growth      Mean      Most  Typical    Mean     Worst  Lifetimes
+      rate  erasures  erasures    error   error     error  worn out
+    35.35%       0.0         0   37.16%  -5.40%  +137.59%  none
+
+    Best: 35.35% is the slowest growth that never wore out.
+    Its tally is typically off by 37.16%, or 371.6 years of turning.
+
+    Shift  2: use a growth rate of 1/4, typically off by 37.66%
+
+    """
+  with_tool(() => expect_report("-g 35.35 -n 100 --shift", expected))
+}
+
+test "35.36% is nearer to 1/2 than to 1/4" with scenarios {
+  expected = """
+    Wheel  30 turns a minute for 1,000 years: 15,778,800,000 turns
+    Flash  16 bytes and 100 erasures: enough to count to 12,220
+    Trial  100 lifetimes at each growth rate, from seed 108
+
+    Typical error     ● a growth rate, as measured     ★ the best     ⠤⠤ theory
+    50% ┤⠠                                                            ┃ worn out
+        │★ 35.36%                                                     ┃
+        │⢨                                                            ┃
+    30% ┤⠘⡄                                                           ┃
+        │ ⣇                                                           ┃
+    20% ┤ ⠸⡀                                                          ┃
+        │  ⢳                                                          ┃
+        │   ⢳⡀                                                        ┃
+    10% ┤    ⠙⢦⡀                                                      ┃
+        │      ⠙⠦⣄                                                    ┃
+        │        ⠈⠙⠲⢤⣀                                                ┃
+     5% ┤            ⠈⠉⠓⠢⠤⣀⣀                                          ┃
+        │                  ⠈⠉⠑⠒⠲⠤⢤⣀⣀⡀                                 ┃
+        │                           ⠉⠉⠙⠒⠒⠲⠤⠤⠤⣄⣀⣀⣀                     ┃
+     3% ┤                                       ⠈⠉⠉⠉⠙⠒⠒⠒⠲⠤⠤⠤⠤⢤⣀⣀⣀⣀⣀   ┃
+        │                                                         ⠈⠉⠉⠉┃
+     2% ┤                                                             ┃
+        └┬───────────┬───────────┬───────────┬───────────┬───────────┬┚
+         0          20          40          60          80          100 erasures
+
+    Growth      Mean      Most  Typical    Mean     Worst  Lifetimes
+      rate  erasures  erasures    error   error     error  worn out
+    35.36%       0.0         0   37.17%  -5.25%  +138.87%  none
+
+    Best: 35.36% is the slowest growth that never wore out.
+    Its tally is typically off by 37.17%, or 371.7 years of turning.
+
+    Shift  1: use a growth rate of 1/2, typically off by 46.57%
+
+    """
+  with_tool(() => expect_report("--shift -g 35.36 -n 100", expected))
+}
+
+test "a best rate above 100% gives shift 0" with scenarios {
+  expected = """
+    Wheel  30 turns a minute for 1,000 years: 15,778,800,000 turns
+    Flash  2 bytes and 100 erasures: enough to count to 908
+    Trial  20 lifetimes at each growth rate, from seed 108
+
+    Typical error     ● a growth rate, as measured     ★ the best     ⠤⠤ theory
+    100% ┤ ⢘                                                           ┃ worn out
+         │ ★⡄                                                          ┃
+         │  ⣇                                                          ┃
+         │  ⢸⡀                                                         ┃
+         │   ⢧                                                         ┃
+     50% ┤   ⠘⣆                                                        ┃
+         │    ⠘⢆                                                       ┃
+         │     ⠈⢣⡀                                                     ┃
+     30% ┤       ⠙⢦⡀                                                   ┃
+         │         ⠙⠲⣄                                                 ┃
+         │           ⠈⠙⠲⢄⡀                                             ┃
+     20% ┤               ⠉⠓⠲⢤⣀                                         ┃
+         │                   ⠈⠉⠓⠲⠤⣄⣀                                   ┃
+         │                         ⠈⠉⠙⠒⠲⠤⢤⣀⣀                           ┃
+         │                                 ⠈⠉⠉⠓⠒⠲⠤⠤⣄⣀⣀⡀                ┃
+         │                                            ⠉⠉⠉⠓⠒⠒⠲⠤⠤⠤⣄⣀⣀⣀   ┃
+     10% ┤                                                         ⠈⠉⠉⠉┃
+         └┬───────────┬───────────┬───────────┬───────────┬───────────┬┚
+          0          20          40          60          80          100 erasures
+
+    Growth      Mean      Most  Typical    Mean    Worst  Lifetimes
+      rate  erasures  erasures    error   error    error  worn out
+     1000%       1.0         1   82.34%  -9.59%  -83.56%  none
+
+    Best: 1000% is the slowest growth that never wore out.
+    Its tally is typically off by 82.34%, or 823.4 years of turning.
+
+    Shift  0: use a growth rate of 1/1, typically off by 55.19%
+
+    """
+  with_tool(() => expect_report("-g 1000 -f 2 -n 20 --shift", expected))
+}
+
+test "a shift goes by the flash, pace, lifetimes and seed that are given" with scenarios {
+  expected = """
+    Wheel  60 turns a minute for 1,000 years: 31,557,600,000 turns
+    Flash  256 bytes and 100 erasures: enough to count to 206,140
+    Trial  50 lifetimes at each growth rate, from seed 7
+
+    Typical error     ● a growth rate, as measured     ★ the best     ⠤⠤ theory
+     20% ┤                                                             ┃ worn out
+         │4%                                                           ┃ × 0.001%
+         │●                                                            ┃
+     10% ┤⢐                                                            ┃
+         │⢰                                                            ┃
+         │⠸⡀                                                           ┃
+      5% ┤ ⣇                                                           ┃
+         │ ⠸⡄                                                          ┃
+      3% ┤  ⠹⡄                                                         ┃
+         │   ⠘⢦⡀                                                       ┃
+      2% ┤     ⠙⠲⣄⡀       0.03%                                        ┃
+         │        ⠙⠲⠤⣄⡀   ★                                            ┃
+         │            ⠉⠙⠒⠦⢤⣀⣀                                          ┃
+      1% ┤                  ⠈⠉⠙⠒⠒⠦⠤⢤⣀⣀⣀                                ┃
+         │                            ⠈⠉⠉⠉⠓⠒⠒⠲⠤⠤⠤⢤⣀⣀⣀⣀⡀                ┃
+         │                                            ⠉⠉⠉⠉⠉⠓⠒⠒⠒⠒⠲⠤⠤⠤⠤⠤⠤┃
+    0.5% ┤                                                             ┃
+         └┬───────────┬───────────┬───────────┬───────────┬───────────┬┚
+          0          20          40          60          80          100 erasures
+
+    Growth      Mean      Most  Typical    Mean    Worst  Lifetimes
+      rate  erasures  erasures    error   error    error  worn out
+        4%       0.0         0   11.77%  -0.01%  +29.98%  none
+     0.03%      26.0        26    1.49%  -0.23%   -3.67%  none
+    0.001%     100.0       100        -       -        -  50, from year 1
+
+    Best: 0.03% is the slowest growth that never wore out.
+    Its tally is typically off by 1.49%, or 14.9 years of turning.
+
+    Shift  12: use a growth rate of 1/4096, typically off by 1.07%
+
+    """
+  with_tool(() => expect_report("-g 4 -g 0.03 -g 0.001 -f 256 -p 60 -n 50 -s 7 --shift", expected))
+}
+
+test "the report keeps its caution, above the shift" with scenarios {
+  expected = """
+    Wheel  30 turns a minute for 1,000 years: 15,778,800,000 turns
+    Flash  16 bytes and 100 erasures: enough to count to 12,220
+    Trial  100 lifetimes at each growth rate, from seed 108
+
+    Typical error     ● a growth rate, as measured     ★ the best     ⠤⠤ theory
+    20% ┤ ⢱                                                           ┃ worn out
+        │ ⠘⡄                                                          ┃
+        │  ⢳                                                          ┃
+        │  ⠈⣇                                                         ┃
+        │   ⠘⣆                                                        ┃
+    10% ┤    ⠈⢧⡀                                                      ┃
+        │      ⠙⣄                                                     ┃
+        │       ⠈⠑⢦⡀                                                  ┃
+        │          ⠉⠳⢤⡀                                               ┃
+        │             ⠈⠓⠦⢄⣀                                           ┃
+     5% ┤                 ⠈⠙⠒⠦⢤⣀⡀                                     ┃
+        │                       ⠉⠙⠒⠦⠤⣄⣀⡀                              ┃
+        │                              ⠉⠉⠓⠒⠲⠤⠤⣀⣀⣀                     ┃
+     3% ┤                                       ⠈⠉⠉⠓⠒⠒⠦⠤⠤⣄⣀⣀⣀   0.139%┃
+        │                                                   ⠈⠉⠉⠉⠓⠒⠒⠒⠦★┃
+        │                                                             ┃
+     2% ┤                                                             ┃
+        └┬───────────┬───────────┬───────────┬───────────┬───────────┬┚
+         0          20          40          60          80          100 erasures
+
+    Growth      Mean      Most  Typical    Mean   Worst  Lifetimes
+      rate  erasures  erasures    error   error   error  worn out
+    0.139%     100.0       100    2.55%  +0.11%  +6.71%  none
+
+    Best: 0.139% is the slowest growth that never wore out.
+    Its tally is typically off by 2.55%, or 25.5 years of turning.
+    Caution: it reached the last erasure, so another lifetime could wear out.
+
+    Shift  9: use a growth rate of 1/512, typically off by 3.13%
+
+    """
+  with_tool(() => expect_report("-g 0.139 -n 100 --shift", expected))
+}
+
+test "when every rate wore out, there's no shift" with scenarios {
+  expected = """
+    Wheel  30 turns a minute for 1,000 years: 15,778,800,000 turns
+    Flash  16 bytes and 100 erasures: enough to count to 12,220
+    Trial  10 lifetimes at each growth rate, from seed 108
+
+    Typical error     ● a growth rate, as measured     ★ the best     ⠤⠤ theory
+    20% ┤ ⢱                                                           ┃ worn out
+        │ ⠘⡄                                                          ┃ × 0.1%
+        │  ⢳                                                          ┃
+        │  ⠈⣇                                                         ┃
+        │   ⠘⣆                                                        ┃
+    10% ┤    ⠈⢧⡀                                                      ┃
+        │      ⠙⣄                                                     ┃
+        │       ⠈⠑⢦⡀                                                  ┃
+        │          ⠉⠳⢤⡀                                               ┃
+        │             ⠈⠓⠦⢄⣀                                           ┃
+     5% ┤                 ⠈⠙⠒⠦⢤⣀⡀                                     ┃
+        │                       ⠉⠙⠒⠦⠤⣄⣀⡀                              ┃
+        │                              ⠉⠉⠓⠒⠲⠤⠤⣀⣀⣀                     ┃
+     3% ┤                                       ⠈⠉⠉⠓⠒⠒⠦⠤⠤⣄⣀⣀⣀         ┃
+        │                                                   ⠈⠉⠉⠉⠓⠒⠒⠒⠦⠤┃
+        │                                                             ┃
+     2% ┤                                                             ┃
+        └┬───────────┬───────────┬───────────┬───────────┬───────────┬┚
+         0          20          40          60          80          100 erasures
+
+    Growth      Mean      Most  Typical   Mean  Worst  Lifetimes
+      rate  erasures  erasures    error  error  error  worn out
+      0.1%     100.0       100        -      -      -  10, from year 13
+
+    Every rate wore out. Try faster growth or more flash.
+
+    Shift  none
+
+    """
+  with_tool(() => expect_report("-g 0.1 -n 10 --shift", expected))
+}
