@@ -72,6 +72,23 @@ fn main() -> u8 uses settings, Console, Exit.quit, Log, Stdout {
     }
   }
 
+  // With no rates or goal, it has the usual ten, and each trial is an ordinary one. So the options
+  // other than --shift settle all that the report is made from.
+  claim before report.render(_, setup, trials) {
+    any cli.read<Options>(_, _, _, _, _) returned options {
+      if options.growth.is_empty() and options.within is none {
+        last ladder.growth_rates(turns, flash_size) returned usual
+          and turns == setup.turns
+          and flash_size == setup.flash_size
+          and are_trials_of(trials, usual)
+      }
+    }
+  }
+
+  claim before report.render(_, setup, trials) {
+    every tried in trials { identical(tried, trial.run(setup, tried.growth)) }
+  }
+
   // The rate that's advised is the slowest of which no lifetime wore out.
   claim before report.render(_, setup, trials) {
     match trial.best(trials) {
@@ -104,6 +121,16 @@ fn main() -> u8 uses settings, Console, Exit.quit, Log, Stdout {
       and identical(tried.growth, chosen.growth)
       and setup.flash_size == chosen.flash_used
       and (tried.outcome is :lasted(_)) == trial.always_lasts(setup, chosen.growth)
+  }
+
+  // The shift is the one for that report. It never wore out, and its error is an ordinary trial's.
+  claim before report.render_shift(recommended) {
+    last report.render(_, setup, trials) returned _
+      and identical(recommended, shift.recommend(setup, trials))
+      and if recommended is some(chosen) {
+        trial.always_lasts(setup, shift.growth_of(chosen.shift))
+          and shift.is_error_of(chosen, setup)
+      }
   }
 
   // That report is what's printed. A blank line and the plan or the shift follow it, if asked for.

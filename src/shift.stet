@@ -29,9 +29,30 @@ fn nearest(growth: UsableGrowth) -> Shift {
 // A shift to use, and the typical error of its own rate, as a fraction of the true count.
 pub data Recommendation { shift: Shift, typical_error: F64 }
 
+pub spec fn is_error_of(chosen: Recommendation, setup: Setup) -> Bool {
+  trial.run(setup, growth_of(chosen.shift)).outcome is :lasted(errors)
+    and identical(errors.typical, chosen.typical_error)
+}
+
 // The shift that's nearest to the best of the report's `trials`. It may be slower than the best,
 // and wear out. Such a rate is never advised, so then this gives the next faster one that lasts.
 pub fn recommend(setup: Setup, trials: [Trial]) -> Recommendation? {
+  // No lifetime wears out at the rate that's advised, and its error is an ordinary trial's.
+  claim if result is some(chosen) {
+    trial.always_lasts(setup, growth_of(chosen.shift)) and is_error_of(chosen, setup)
+  }
+
+  // The nearest shift, and each faster one, is passed over only if it wears out.
+  claim match trial.best(trials) {
+    some(at) => (if result is some(chosen) { chosen.shift <= nearest(trials[at].growth) })
+      and every shift in 0..=nearest(trials[at].growth) {
+        if trial.always_lasts(setup, growth_of(shift)) {
+          result is some(chosen) and chosen.shift >= shift
+        }
+      }
+    none => result is none
+  }
+
   // The best rate lasted, so it's above 0: no flash can count a millennium exactly.
   best = trials[try trial.best(trials)]
   for shift in reverse 0..=nearest(best.growth) {
