@@ -77,11 +77,25 @@ That prints the ordinary report for one rate, and then a plan:
 
 Needs and Lasts go by the lifetimes tried. More lifetimes, or another seed, can call for more flash or a slower pace. Lasts leaves no margin at all, so run more lifetimes before you turn a wheel that fast.
 
+## A rate for firmware
+A small controller grows its counter by a bit shift, so its rate has to be 1/1, 1/2, 1/4 and so on. To be told which:
+
+    tmp/prayer-wheel --shift
+
+That prints the ordinary report, for the usual ten rates or those that you name, and then a blank line and the shift:
+
+    Shift  9: use a growth rate of 1/512, typically off by 3.10%
+
+Shift 0 is 100%, and each further shift halves the rate. You get the one that's nearest to the report's best rate by ratio, whether it's faster or slower. A slower one often wears out, and such a rate is never advised, so then you get the next faster shift that lasts. The error is that of the shift's own rate, with your flash, pace, lifetimes and seed. If every rate in the report wore out, the line is `Shift  none`.
+
+The star and the caution are about the report's best rate, and not the shift's. To see how near the shift comes to its last erasure, run its rate, which for 1/512 is `-g 0.1953125`.
+
 ## Options
 | Option | Default | Meaning |
 |-|-|-|
 | `-g`, `--growth PERCENT` | ten rates that suit the flash and pace | A rate to try, from 0 to 1000, which can be repeated. 0 counts exactly, and 100 is Morris's doubling counter |
 | `-w`, `--within PERCENT` | no plan | The goal to plan for, from 0.1 to 100 in steps of 0.01. It can't be used with `--growth` |
+| `--shift` | no shift | Recommend a rate that firmware can do with a bit shift. It can't be used with `--within` |
 | `-f`, `--flash BYTES` | 16, or what a goal needs | The size of the flash, from 2 to 4096 |
 | `-p`, `--pace TURNS` | 30 | Turns per minute, from 1 to 17,000,000 |
 | `-n`, `--lifetimes COUNT` | 1000 | Lifetimes at each rate |
@@ -90,7 +104,7 @@ Needs and Lasts go by the lifetimes tried. More lifetimes, or another seed, can 
     tmp/prayer-wheel --flash 2 --pace 5                  # a slow wheel, with two bytes
     tmp/prayer-wheel -g 0.14 -g 0.139 -g 0.138 -n 10000  # a closer look at the edge
 
-On four cores, the default run takes a quarter of a second. The time grows with the flash and the lifetimes, to about a minute for 4096 bytes. A plan runs three trials of its rate, which take about six seconds for `--within 1`, and up to a minute for the tightest goals.
+On four cores, the default run takes a quarter of a second. The time grows with the flash and the lifetimes, to about a minute for 4096 bytes. A plan runs three trials of its rate, which take about six seconds for `--within 1`, and up to a minute for the tightest goals. A shift adds one trial, or two if the nearest wears out.
 
 ## How it works
 - **The counter.** With a growth rate of a, a counter that holds c goes up on each turn with probability (1 + a)^-c, and stands for ((1 + a)^c - 1) / a turns. In theory, that's typically off by √(a / 2) of the count.
@@ -111,7 +125,9 @@ Proved, for every choice of options:
 - At the plan's rate, with your pace, lifetimes and seed, an ordinary run has neither a worn-out lifetime nor a hundredth erasure on the flash needed or more, and has one or the other on any less. If no size is found, none is enough.
 - On the flash used, an ordinary run wears nothing out at the Lasts pace or below, and wears something out at every faster one. If no pace is found, every pace wears something out.
 - If any of the report's lifetimes wore out, the plan has just its Goal, Needs and Lasts lines. The score's count, and how each of the plan's lines words its figures, are only tested.
-- With valid options, the program writes the report once, then a blank line and the plan if there's a goal, and nothing else to standard output. It exits with 0 exactly when that write succeeds.
+- No lifetime wears out at the shift's rate, and its error is the typical error of an ordinary trial of that rate, with your flash, pace, lifetimes and seed. It's the slowest shift that lasts, of the nearest to the best rate and those faster. There's no shift only if none of those lasts, or the report has no best rate. Finding the nearest, working out a shift's rate, and how the line words its figures are only tested.
+- The report is made from the same rates and trials with `--shift` as without it.
+- With valid options, the program writes the report once, then a blank line and the plan or the shift if you asked for one, and nothing else to standard output. It exits with 0 exactly when that write succeeds.
 
 The proofs are about runs that finish without a panic, and rely on the claims of Stet's own libraries. The compiler also checks that the program uses no clock, file, environment variable or outside source of randomness.
 
@@ -124,4 +140,5 @@ Only tested, with fixed seeds for the statistics:
 - The printed chart and table, read back as text, show the trials that the options ask for, and each label is nearer to its own point than to any other. The report at the top of this page is the one that the program prints.
 - The plot has one star when a rate is advised, at that rate's point, and none otherwise.
 - The rate for each of the 9,991 goals. The plan on this page is the one that the program prints, and `--within 1` takes at most four times as long as its ordinary report.
+- The nearest shift, for every three-digit rate from 0.0001% to 999%. The shift on this page is the one that the program prints.
 - The default rates, of which the fastest is 760%, and that a seed repeats its report, on one core or three.

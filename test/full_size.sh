@@ -32,6 +32,10 @@ awk '/^```/ { inside = !inside; next } inside' "$(dirname "$0")/../README.md" | 
 "$PROGRAM" --within 5 | tail -n 4 > plan
 sed -nE 's/^    ((Goal|Needs|Score|Lasts)  )/\1/p' "$(dirname "$0")/../README.md" | diff - plan
 
+# And the shift, after that same report and a blank line.
+"$PROGRAM" --shift > shifted
+{ cat default; echo; sed -nE 's/^    (Shift  )/\1/p' "$(dirname "$0")/../README.md"; } | diff - shifted
+
 # At the fastest pace, the last steps have chances below a float's last place. Fast growth has rare,
 # huge errors, so its typical error is noisier.
 "$PROGRAM" --flash 2 --pace 17000000 --lifetimes 20000 > fastest
@@ -56,3 +60,10 @@ grep -q ' 1, from year 1$' extremes
 "$PROGRAM" --within 0.1 --pace 17000000 --lifetimes 8 > tightest
 grep -q '^Needs  more than 4096 bytes$' tightest
 grep -q '^Lasts  at no pace, on 4096 bytes$' tightest
+
+# The most flash, at the slowest pace, has the largest shift. The nearest, 19, wears out. The one
+# that's given lasts in an ordinary run, with the same error.
+"$PROGRAM" --flash 4096 --pace 1 --lifetimes 8 --shift > slowest
+"$PROGRAM" --flash 4096 --pace 1 --lifetimes 8 --growth 0.0003814697265625 > ordinary
+error=$(awk '$NF == "none" { print $4 }' ordinary)
+grep -qxF "Shift  18: use a growth rate of 1/262144, typically off by $error" slowest
