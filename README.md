@@ -114,20 +114,41 @@ On four cores, the default run takes a quarter of a second. The time grows with 
 
 ## What's proved, and what's tested
 Proved, for every choice of options:
-- Writing to the flash only clears bits. It takes a hundred erasures, and refuses the next without changing.
-- Blank flash reads as 0, and each increment makes it read one more, until an increment is refused. That happens only once all hundred erasures are used, and it leaves the last value readable. The tally erases only when it has no mark left to clear.
-- A lifetime ends as worn out exactly when an increment was refused. The value that it reads back is the number of increments that were stored, and it reports every erasure of its one scrap of flash.
-- A lifetime draws each wait for the value that's stored and the turns that are left, and goes on until a draw says that the turns have run out, or it wears out. How long those waits are is only tested.
-- A rate's summary says that it lasted exactly when every one of its lifetimes did, through the batches and their merging. Otherwise it has the right number of losses, and the turn of the earliest. Its most erasures is 100 exactly when one of its lifetimes reached the hundredth. Its other figures are only tested.
-- The printed report ends by advising the slowest rate tried of which no lifetime wore out, or, if there's none, by saying that every rate wore out. Those lifetimes have the flash, pace and count that were asked for, and draw from that rate's waits. If you name rates, just those are tried, in your order. The ten default rates, which random numbers each lifetime gets, and the advice's wording and its figures for the error are only tested.
-- The caution is the report's last line exactly when a rate is advised, and reached its hundredth erasure in at least one of those lifetimes. Its wording is only tested.
-- With a goal, the report is for the goal's one rate, on the flash that you gave, or else the flash needed, or else 4096 bytes. Working out that rate is only tested.
-- At the plan's rate, with your pace, lifetimes and seed, an ordinary run has neither a worn-out lifetime nor a hundredth erasure on the flash needed or more, and has one or the other on any less. If no size is found, none is enough.
-- On the flash used, an ordinary run wears nothing out at the Lasts pace or below, and wears something out at every faster one. If no pace is found, every pace wears something out.
-- If any of the report's lifetimes wore out, the plan has just its Goal, Needs and Lasts lines. The score's count, and how each of the plan's lines words its figures, are only tested.
-- No lifetime wears out at the shift's rate, and its error is the typical error of an ordinary trial of that rate, with your flash, pace, lifetimes and seed. It's the slowest shift that lasts, of the nearest to the best rate and those faster. There's no shift only if none of those lasts, or the report has no best rate. Finding the nearest, working out a shift's rate, and how the line words its figures are only tested.
-- The report is made from the same rates and trials with `--shift` as without it.
-- With valid options, the program writes the report once, then a blank line and the plan or the shift if you asked for one, and nothing else to standard output. It exits with 0 exactly when that write succeeds.
+
+**The flash**
+- Writing only clears bits. The flash takes a hundred erasures, and refuses the next without changing.
+- Blank flash reads as 0, and each increment makes it read one more. It's erased only when the tally has no bit left to clear.
+- An increment is refused only once all hundred erasures are used, and the last value stays readable.
+
+**A lifetime**
+- It goes on until a drawn wait passes its last turn, or an increment is refused. It's worn out exactly when one was refused.
+- Its final value is the number of increments stored, and every erasure is counted.
+- Each wait is drawn for the rate being tried and the value that's stored. That the waits have the right lengths is only tested.
+
+**The report**
+- It uses your flash, pace, lifetimes and seed. If you name rates, just those are tried, in your order. Choosing the usual ten is only tested.
+- A rate counts as lasting exactly when all its lifetimes did. Otherwise, the number that wore out and the turn of the first are right.
+- It advises the slowest rate tried that never wore out. If there's none, it says that every rate wore out.
+- It ends with the caution exactly when the advised rate reached its hundredth erasure in some lifetime.
+
+**A plan**
+- Its report is for the goal's one rate, on the flash that you gave, or else the flash needed, or else 4096 bytes. Working out that rate is only tested.
+- The flash needed is the least on which an ordinary run of that rate neither wears out nor reaches a hundredth erasure. More flash does as well. If no size is found, none up to 4096 bytes is enough.
+- On the report's flash, nothing wears out at the Lasts pace or below, and something does at every faster pace allowed. If no pace is found, every pace wears something out.
+- There's no Score line if any of the report's lifetimes wore out.
+
+**A shift**
+- It never wore out, and its error is the one that an ordinary run of its rate gets, with your flash, pace, lifetimes and seed.
+- It's the nearest shift to the best rate if that lasts, and otherwise the next faster one that does. There's no shift only if none of those lasts, or there's no best rate. Finding the nearest, and working out a shift's rate, are only tested.
+- The report is made from the same results with `--shift` as without it.
+
+**The output**
+- With valid options, standard output gets the report once, then a blank line and the plan or the shift if you asked for one, and nothing else. The exit code is 0 exactly when that write succeeds.
+
+These rules share three gaps, which are only tested:
+- **Reading the options** from the command line.
+- **The statistics:** every error, the score, and the table's erasures, apart from whether a rate reached 100.
+- **Printing the results.** The proofs cover which rate is advised, and whether the caution appears. They don't cover the wording, or that the chart, the table, the plan's lines and the shift's line show the figures that were worked out.
 
 The proofs are about runs that finish without a panic, and rely on the claims of Stet's own libraries. The compiler also checks that the program uses no clock, file, environment variable or outside source of randomness.
 
