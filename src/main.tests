@@ -440,6 +440,128 @@ test "the star shows where other rates share its cell" with scenarios {
   with_tool(() => expect_report("-g 0.144 -g 0.143 -g 0.145", expected))
 }
 
+test "the star has its own label, though a rate that shares its cell was named first"
+    with scenarios {
+  expected = """
+    Wheel  30 turns a minute for 1,000 years: 15,778,800,000 turns
+    Flash  16 bytes and 100 erasures: enough to count to 12,220
+    Trial  1,000 lifetimes at each growth rate, from seed 108
+
+    Typical error     ● a growth rate, as measured     ★ the best     ⠤⠤ theory
+    20% ┤ ⢱                                                           ┃ worn out
+        │ ⠘⡄                                                          ┃
+        │  ★ 4%                                                       ┃
+        │  ⠈⣇                                                         ┃
+        │   ⠘⣆                                                        ┃
+    10% ┤    ⠈⢧⡀                                                      ┃
+        │      ⠙⣄                                                     ┃
+        │       ⠈⠑⢦⡀                                                  ┃
+        │          ⠉⠳⢤⡀                                               ┃
+        │             ⠈⠓⠦⢄⣀                                           ┃
+     5% ┤                 ⠈⠙⠒⠦⢤⣀⡀                                     ┃
+        │                       ⠉⠙⠒⠦⠤⣄⣀⡀                              ┃
+        │                              ⠉⠉⠓⠒⠲⠤⠤⣀⣀⣀                     ┃
+     3% ┤                                       ⠈⠉⠉⠓⠒⠒⠦⠤⠤⣄⣀⣀⣀         ┃
+        │                                                   ⠈⠉⠉⠉⠓⠒⠒⠒⠦⠤┃
+        │                                                             ┃
+     2% ┤                                                             ┃
+        └┬───────────┬───────────┬───────────┬───────────┬───────────┬┚
+         0          20          40          60          80          100 erasures
+
+    Growth      Mean      Most  Typical    Mean    Worst  Lifetimes
+      rate  erasures  erasures    error   error    error  worn out
+        5%       3.0         3   15.63%  -0.32%  +63.82%  none
+        4%       4.0         4   14.14%  +0.42%  +56.12%  none
+
+    Best: 4% is the slowest growth that never wore out.
+    Its tally is typically off by 14.14%, or 141.4 years of turning.
+
+    """
+  with_tool(() => expect_report("-g 5 -g 4", expected))
+}
+
+test "a dot that rates share keeps the first one's label, and the star has the best one's"
+    with scenarios {
+  expected = """
+    Wheel  30 turns a minute for 1,000 years: 15,778,800,000 turns
+    Flash  16 bytes and 100 erasures: enough to count to 12,220
+    Trial  1,000 lifetimes at each growth rate, from seed 108
+
+    Typical error     ● a growth rate, as measured     ★ the best     ⠤⠤ theory
+    20% ┤ ⢱                                                           ┃ worn out
+        │ ⠘⡄                                                          ┃
+        │  ● 5%                                                       ┃
+        │  ⠈⣇                                                         ┃
+        │   ⠘⣆                                                        ┃
+    10% ┤    ⠈⢧⡀                                                      ┃
+        │      ⠙⣄                                                     ┃
+        │       ⠈★⢦⡀                                                  ┃
+        │     1.1% ⠉⠳⢤⡀                                               ┃
+        │             ⠈⠓⠦⢄⣀                                           ┃
+     5% ┤                 ⠈⠙⠒⠦⢤⣀⡀                                     ┃
+        │                       ⠉⠙⠒⠦⠤⣄⣀⡀                              ┃
+        │                              ⠉⠉⠓⠒⠲⠤⠤⣀⣀⣀                     ┃
+     3% ┤                                       ⠈⠉⠉⠓⠒⠒⠦⠤⠤⣄⣀⣀⣀         ┃
+        │                                                   ⠈⠉⠉⠉⠓⠒⠒⠒⠦⠤┃
+        │                                                             ┃
+     2% ┤                                                             ┃
+        └┬───────────┬───────────┬───────────┬───────────┬───────────┬┚
+         0          20          40          60          80          100 erasures
+
+    Growth      Mean      Most  Typical    Mean    Worst  Lifetimes
+      rate  erasures  erasures    error   error    error  worn out
+        5%       3.0         3   15.63%  -0.32%  +63.82%  none
+        4%       4.0         4   14.14%  +0.42%  +56.12%  none
+      1.2%      13.0        13    7.63%  +0.10%  +25.79%  none
+      1.1%      14.0        14    7.35%  -0.05%  +25.55%  none
+
+    Best: 1.1% is the slowest growth that never wore out.
+    Its tally is typically off by 7.35%, or 73.5 years of turning.
+
+    """
+  with_tool(() => expect_report("-g 5 -g 4 -g 1.2 -g 1.1", expected))
+}
+
+test "the star has one label, though its rate was named twice" with scenarios {
+  expected = """
+    Wheel  30 turns a minute for 1,000 years: 15,778,800,000 turns
+    Flash  16 bytes and 100 erasures: enough to count to 12,220
+    Trial  1,000 lifetimes at each growth rate, from seed 108
+
+    Typical error     ● a growth rate, as measured     ★ the best     ⠤⠤ theory
+    20% ┤ ⢱                                                           ┃ worn out
+        │ ⠘⡄                                                          ┃
+        │  ⢳                                                          ┃
+        │  ⠈⣇                                                         ┃
+        │   ⠘⣆                                                        ┃
+    10% ┤    ⠈⢧⡀                                                      ┃
+        │      ⠙⣄                                                     ┃
+        │       ⠈⠑⢦⡀                                                  ┃
+        │          ⠉⠳⢤⡀                                               ┃
+        │             ⠈⠓⠦⢄⣀                                           ┃
+     5% ┤                 ⠈⠙⠒⠦⢤⣀⡀                                     ┃
+        │                       ⠉⠙⠒⠦⠤⣄⣀⡀                              ┃
+        │                              ⠉⠉⠓⠒⠲⠤⠤⣀⣀⣀                     ┃
+     3% ┤                                       ⠈⠉⠉⠓⠒⠒⠦⠤⠤⣄⣀⣀⣀ 0.143%  ┃
+        │                                                   ⠈⠉⠉⠉⠓⠒⠒★⠦⠤┃
+        │                                                             ┃
+     2% ┤                                                             ┃
+        └┬───────────┬───────────┬───────────┬───────────┬───────────┬┚
+         0          20          40          60          80          100 erasures
+
+    Growth      Mean      Most  Typical    Mean   Worst  Lifetimes
+      rate  erasures  erasures    error   error   error  worn out
+    0.144%      97.0        97    2.65%  +0.05%  -9.13%  none
+    0.143%      97.3        98    2.60%  +0.03%  +7.73%  none
+    0.143%      97.3        98    2.60%  +0.03%  +7.73%  none
+
+    Best: 0.143% is the slowest growth that never wore out.
+    Its tally is typically off by 2.60%, or 26.0 years of turning.
+
+    """
+  with_tool(() => expect_report("-g 0.144 -g 0.143 -g 0.143", expected))
+}
+
 test "99 erasures get no caution, though a rate that wore out has 100" with scenarios {
   expected = """
     Wheel  30 turns a minute for 1,000 years: 15,778,800,000 turns
