@@ -107,6 +107,44 @@ test "just the slowest rate that lasted has a star" (picks: List<(u8, u8, Bool)>
   expect chart.stars() is [star] and chart.stands_for(star, slowest.mean_erasures, errors.typical)
 }
 
+// A few rates in a few neighboring cells, so that rates often repeat and points often share a cell.
+// The errors are within theory's curve, so the axis is the same for any of them.
+fn crowd(corner: u8, picks: [(u8, u8)]) -> List<Trial> {
+  picks.first_items(8).map(
+    ((rate, place)) => lasting(
+      [20.0, 1.0, 0.45, 0.3, 0.000_625][rate % 5],
+      F64(corner % 4) * 30.0 + [0.0, 0.5, 4.0, 10.0][place % 4],
+      [0.04, 0.045, 0.05][place % 3],
+    )
+  )
+}
+
+test "in any crowd, the star has no label but the best rate's, and that just once" (
+  corner: u8,
+  picks: List<(u8, u8)>,
+) {
+  trials = crowd(corner, picks)
+  slowest = trials.min_by(tried => tried.growth) else return
+  chart = printed.Chart.found_in(render(setup, [worn(0.0)] + trials))
+  [star] = chart.stars() else panic("a rate lasted, so there's one star")
+  labels = chart.labels_beside(star)
+  if not labels.is_empty() { expect labels == ["{slowest.growth}%"] }
+}
+
+test "in any crowd, one more rate in the star's cell changes nothing, wherever it's named" (
+  corner: u8,
+  picks: List<(u8, u8)>,
+  position: u8,
+) {
+  trials = crowd(corner, picks)
+  best = trials.find_min_by(tried => tried.growth) else return
+  faster = Trial { ..trials[best], growth: 33.0 }
+  at = Int(position) % (trials.size + 1)
+  chart = render(setup, trials)
+  expect render(setup, trials[..at] + [faster] + trials[at..]) == chart
+  expect render(setup, trials + [trials[best]]) == chart
+}
+
 test "the first line explains the star, even if the plot has none" {
   expect render(setup, [each(lasting(2.0, 20.0, 0.1), worn(0.1))]).lines()[0]
     == "Typical error     ● a growth rate, as measured     ★ the best     ⠤⠤ theory"

@@ -86,10 +86,20 @@ pub fn Chart.labels(self) -> List<Label> {
   labels
 }
 
+// The labels that have a character within two columns and one row of the cell.
+pub fn Chart.labels_beside(self, cell: Cell) -> List<Text> {
+  @labels().filter(label => {
+    label.columns_to(cell) <= 2 and (cell.row - label.start.row).abs() <= 1
+  }).map(label => label.text)
+}
+
+fn Label.columns_to(self, cell: Cell) -> Int {
+  (cell.column - cell.column.clamp(@start.column, @start.column + @text.size - 1)).abs()
+}
+
 // From the label's nearest character, in columns. A row is about twice as tall as a column is wide.
 fn Label.distance_to(self, cell: Cell) -> F64 {
-  across = cell.column - cell.column.clamp(@start.column, @start.column + @text.size - 1)
-  F64(across).hypot(2.0 * F64(cell.row - @start.row))
+  F64(@columns_to(cell)).hypot(2.0 * F64(cell.row - @start.row))
 }
 
 // The point that a reader would take a label to name, or none if two are equally near.
