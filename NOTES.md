@@ -20,12 +20,13 @@
 13. I'm never shown a score for a rate that wore out.
 14. The shift's error is the one that an ordinary run of its rate shows.
 15. With `--shift`, the report above the blank line is exactly what I get without it.
+16. On the plot, the only label that's ever beside the star is the advised rate's.
 
 ## Other rules
 - A year is 365.25 days, the wheel never rests, and years are counted from 1.
 - Rates are listed in the order given, and a rate's results don't depend on which others are tried.
 - Counters that wear out are a result, so the exit code is still 0. It's 2 for a bad option, and 1 if the report can't be written.
-- A chart label is left out if it has no room, or if it would also be beside another point. The table always has every rate.
+- Chart labels are placed in the order of the rates, and the star gets at most one, even if its rate was named twice. Any label is left out if it has no room, or if it would also be beside another point. The table always has every rate.
 - A rate too large for a float, such as `-g 1e999`, is refused as not being a number, so its message doesn't give the range.
 - A goal goes by its value and not its spelling, so `-w 2.100` and `-w 21e-1` both mean 2.1%. It's never rounded, so `-w 1.125` is refused.
 - A plan's percents print as the table's rates do. Its lifetimes and turns have commas and singulars, and its bytes have no commas.

@@ -48,7 +48,7 @@ Best: 0.143% is the slowest growth that never wore out.
 Its tally is typically off by 2.60%, or 26.0 years of turning.
 ```
 
-The star is the advised rate's point, even where other rates share its cell. If every rate wore out, the plot has no star.
+The star is the advised rate's point, even where other rates share its cell. Those are left to the table, so the only label beside the star is the advised rate's, if that has room. If every rate wore out, the plot has no star.
 
 Errors compare the final estimate with the true count. The typical error is their root mean square, and the mean error keeps their signs, so it's near zero. A rate that wore out in any lifetime has no errors shown, since its survivors are just the counters that ran low. Its row says how many wore out, and the year of the first.
 
@@ -159,7 +159,7 @@ Only tested, with fixed seeds for the statistics:
 - Waits and estimates agree to eight digits with the rule for one turn, at six growth rates that reach the fastest pace and the most flash.
 - Estimates average out near the true count, with the spread that theory gives, over a whole millennium: with the defaults, at the fastest pace and on the most flash. The average is also tested at four rates from 100% to 1000%.
 - The printed chart and table, read back as text, show the trials that the options ask for, and each label is nearer to its own point than to any other. The report at the top of this page is the one that the program prints.
-- The plot has one star when a rate is advised, at that rate's point, and none otherwise.
+- The plot has one star when a rate is advised, at that rate's point, and none otherwise. No label is beside it but that rate's, and other rates in its cell take up no room.
 - The rate for each of the 9,991 goals. The plan on this page is the one that the program prints, and `--within 1` takes at most four times as long as its ordinary report.
 - The nearest shift, for every three-digit rate from 0.0001% to 999%. The shift on this page is the one that the program prints.
 - The default rates, of which the fastest is 760%, and that a seed repeats its report, on one core or three.

@@ -77,12 +77,15 @@ pub fn render(setup: Setup, trials: [Trial]) -> Text {
   for cell in cells { plot.write(cell.column, cell.row, "●") }
 
   // The star comes after the dots, so that no rate that shares its cell can hide it.
-  if points.find_where(point => point.is_best) is some(at) {
-    plot.write(cells[at].column, cells[at].row, "★")
-  }
+  star = points.find_where(point => point.is_best).map(at => cells[at])
+  if star is some(cell) { plot.write(cell.column, cell.row, "★") }
 
   add_curve(edit plot, axis, setup)
-  for at, point in points { add_label(edit plot, point.label, cells[at], cells) }
+  for at, point in points {
+    // Any label beside the star would be read as the best rate's.
+    if cells[at] == star and not point.is_best { continue }
+    add_label(edit plot, point.label, cells[at], cells)
+  }
 
   frame(plot, axis, beyond_the_limit(worn_out))
 }

@@ -420,9 +420,9 @@ test "the star shows where other rates share its cell" with scenarios {
      5% ┤                 ⠈⠙⠒⠦⢤⣀⡀                                     ┃
         │                       ⠉⠙⠒⠦⠤⣄⣀⡀                              ┃
         │                              ⠉⠉⠓⠒⠲⠤⠤⣀⣀⣀                     ┃
-     3% ┤                                       ⠈⠉⠉⠓⠒⠒⠦⠤⠤⣄⣀⣀⣀ 0.144%  ┃
+     3% ┤                                       ⠈⠉⠉⠓⠒⠒⠦⠤⠤⣄⣀⣀⣀ 0.143%  ┃
         │                                                   ⠈⠉⠉⠉⠓⠒⠒★⠦⠤┃
-        │                                                     0.143%  ┃
+        │                                                             ┃
      2% ┤                                                             ┃
         └┬───────────┬───────────┬───────────┬───────────┬───────────┬┚
          0          20          40          60          80          100 erasures

@@ -88,9 +88,11 @@ pub fn Chart.labels(self) -> List<Label> {
 
 // The labels that have a character within two columns and one row of the cell.
 pub fn Chart.labels_beside(self, cell: Cell) -> List<Text> {
-  @labels().filter(label => {
-    label.columns_to(cell) <= 2 and (cell.row - label.start.row).abs() <= 1
-  }).map(label => label.text)
+  @labels()
+    .filter(label => {
+      label.columns_to(cell) <= 2 and (cell.row - label.start.row).abs() <= 1
+    })
+    .map(label => label.text)
 }
 
 fn Label.columns_to(self, cell: Cell) -> Int {
