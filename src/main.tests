@@ -1146,6 +1146,187 @@ test "the report keeps its caution, above the shift" with scenarios {
   with_tool(() => expect_report("-g 0.139 -n 100 --shift", expected))
 }
 
+test "a shift with no margin has a caution, though the report has none" with scenarios {
+  expected = """
+    Wheel  20,000 turns a minute for 1,000 years: 10,519,200,000,000 turns
+    Flash  16 bytes and 100 erasures: enough to count to 12,220
+    Trial  1,000 lifetimes at each growth rate, from seed 108
+
+    Typical error     ● a growth rate, as measured     ★ the best     ⠤⠤ theory
+    30% ┤ ⡆                                                           ┃ worn out
+        │ ● 12%                                                       ┃ × 0.194%
+        │ ⢸                                                           ┃ × 0.176%
+    20% ┤ ⠈⡆                                                          ┃
+        │  ⢱                                                          ┃
+        │   ● 4.5%                                                    ┃
+        │   ⠈⢧                                                        ┃
+        │     ●⡄                                                      ┃
+    10% ┤      ⠈⢦⡀                                                    ┃
+        │        ⠈⠳⣄⡀ 1%                                              ┃
+        │           ⠙⠲●⣀                                              ┃
+        │              ⠈⠙⠲⢤⣀⡀ 0.58%                                   ┃
+     5% ┤                   ⠉⠑●⠤⣄⣀⡀                                   ┃
+        │                         ⠉⠙⠒⠲⠤⢤⣀⣀                            ┃
+        │                                 ●⠉⠓⠒⠲⠤⠤⢄⣀⣀⡀  0.26%          ┃
+        │                             0.36%         ⠉⠉⠉●⠒⠒⠲⠤⠤⠤⣄⣀⣀⣀⡀   ┃
+     3% ┤                                                         ⠉★⠉⠉┃
+        └┬───────────┬───────────┬───────────┬───────────┬───────────┬┚
+         0          20          40          60          80          100 erasures
+
+    Growth      Mean      Most  Typical    Mean     Worst  Lifetimes
+      rate  erasures  erasures    error   error     error  worn out
+       12%       2.0         2   24.27%  +0.02%  +124.39%  none
+      4.5%       5.0         5   14.96%  +0.12%   +57.04%  none
+      2.2%       9.1        10   10.73%  -0.31%   +43.30%  none
+        1%      20.9        21    7.11%  -0.23%   +23.76%  none
+     0.58%      35.0        35    5.38%  -0.26%   +23.73%  none
+     0.36%      55.6        56    4.26%  +0.06%   +14.17%  none
+     0.26%      76.0        76    3.62%  +0.13%   +10.63%  none
+    0.201%      97.1        98    3.06%  +0.03%    +9.01%  none
+    0.194%     100.0       100        -       -         -  959, from year 862
+    0.176%     100.0       100        -       -         -  1,000, from year 107
+
+    Best: 0.201% is the slowest growth that never wore out.
+    Its tally is typically off by 3.06%, or 30.6 years of turning.
+
+    Shift  9: use a growth rate of 1/512, typically off by 3.13%
+    Caution: it reached the last erasure, so another lifetime could wear out.
+
+    """
+  with_tool(() => expect_report("-p 20000 --shift", expected))
+}
+
+test "the report and the shift can each have a caution" with scenarios {
+  expected = """
+    Wheel  20,000 turns a minute for 1,000 years: 10,519,200,000,000 turns
+    Flash  16 bytes and 100 erasures: enough to count to 12,220
+    Trial  1,000 lifetimes at each growth rate, from seed 108
+
+    Typical error     ● a growth rate, as measured     ★ the best     ⠤⠤ theory
+    20% ┤ ⠘⡄                                                          ┃ worn out
+        │  ⢧                                                          ┃
+        │  ⠘⡄                                                         ┃
+        │   ⢱⡀                                                        ┃
+        │    ⢳⡀                                                       ┃
+        │     ⢳⡀                                                      ┃
+    10% ┤      ⠙⣄                                                     ┃
+        │       ⠈⠳⣄                                                   ┃
+        │         ⠈⠳⢄⡀                                                ┃
+        │            ⠙⠲⣄⡀                                             ┃
+        │               ⠉⠲⢤⣀                                          ┃
+        │                  ⠈⠉⠓⠦⣄⣀                                     ┃
+     5% ┤                       ⠈⠉⠓⠲⠤⣄⣀                               ┃
+        │                             ⠈⠉⠓⠒⠦⠤⣄⣀⡀                       ┃
+        │                                     ⠉⠉⠓⠒⠲⠤⠤⣄⣀⣀              ┃
+        │                                              ⠈⠉⠉⠓⠒⠒⠦⠤⠤⣄⣀⣀⡀  ┃
+     3% ┤                                                          ⠈⠉★┃
+        └┬───────────┬───────────┬───────────┬───────────┬───────────┬┚
+         0          20          40          60          80          100 erasures
+
+        Growth      Mean      Most  Typical    Mean   Worst  Lifetimes
+          rate  erasures  erasures    error   error   error  worn out
+    0.1953125%     100.0       100    3.13%  +0.07%  +9.87%  none
+
+    Best: 0.1953125% is the slowest growth that never wore out.
+    Its tally is typically off by 3.13%, or 31.3 years of turning.
+    Caution: it reached the last erasure, so another lifetime could wear out.
+
+    Shift  9: use a growth rate of 1/512, typically off by 3.13%
+    Caution: it reached the last erasure, so another lifetime could wear out.
+
+    """
+  with_tool(() => expect_report("-p 20000 -g 0.1953125 --shift", expected))
+}
+
+test "a shift with 99 erasures has no caution" with scenarios {
+  expected = """
+    Wheel  16,000 turns a minute for 1,000 years: 8,415,360,000,000 turns
+    Flash  16 bytes and 100 erasures: enough to count to 12,220
+    Trial  100 lifetimes at each growth rate, from seed 108
+
+    Typical error     ● a growth rate, as measured     ★ the best     ⠤⠤ theory
+    20% ┤ ⠘⡄                                                          ┃ worn out
+        │  ⢣                                                          ┃
+        │  ⠈⣇                                                         ┃
+        │   ⠘⣆                                                        ┃
+        │    ⠈⢧⡀                                                      ┃
+    10% ┤      ⠙⢆⡀                                                    ┃
+        │        ⠙⢦⡀                                                  ┃
+        │          ⠈⠓⢤⣀                                               ┃
+        │             ⠈⠙⠲⢤⣀⡀                                          ┃
+        │                  ⠉⠓⠲⠤⣄⣀                                     ┃
+     5% ┤                       ⠈⠉⠓⠒⠦⠤⣄⣀⡀                             ┃
+        │                               ⠉⠉⠓⠒⠲⠤⠤⣄⣀⣀                    ┃
+        │                                        ⠈⠉⠉⠙⠒⠒⠲⠤⠤⠤⣄⣀⣀⣀ 0.2%  ┃
+     3% ┤                                                     ⠈⠉⠉⠉⠙★⠒⠒┃
+        │                                                             ┃
+        │                                                             ┃
+     2% ┤                                                             ┃
+        └┬───────────┬───────────┬───────────┬───────────┬───────────┬┚
+         0          20          40          60          80          100 erasures
+
+    Growth      Mean      Most  Typical    Mean   Worst  Lifetimes
+      rate  erasures  erasures    error   error   error  worn out
+      0.2%      97.0        97    2.92%  +0.61%  +9.84%  none
+
+    Best: 0.2% is the slowest growth that never wore out.
+    Its tally is typically off by 2.92%, or 29.2 years of turning.
+
+    Shift  9: use a growth rate of 1/512, typically off by 3.04%
+
+    """
+  with_tool(() => expect_report("-p 16000 -g 0.2 -n 100 --shift", expected))
+}
+
+test "a shift has no caution for the nearer one that wore out" with scenarios {
+  expected = """
+    Wheel  30 turns a minute for 1,000 years: 15,778,800,000 turns
+    Flash  18 bytes and 100 erasures: enough to count to 13,836
+    Trial  1,000 lifetimes at each growth rate, from seed 108
+
+    Typical error     ● a growth rate, as measured     ★ the best     ⠤⠤ theory
+    20% ┤ ● 7.9%                                                      ┃ worn out
+        │ ⢸                                                           ┃ × 0.121%
+        │  ⣇                                                          ┃ × 0.11%
+        │  ⠸● 2.9%                                                    ┃
+        │   ⢱⡀                                                        ┃
+    10% ┤    ⠱⡄                                                       ┃
+        │     ⠙●⡀                                                     ┃
+        │       ⠙⢦⡀                                                   ┃
+        │         ⠙⠢⣄                                                 ┃
+        │            ●⠲⢤⣀                                             ┃
+     5% ┤        0.67%  ⠈⠙⠲⠤⣄⡀                                        ┃
+        │                    ⠉●⠒⠦⠤⣀⣀      0.23%                       ┃
+        │                 0.37%    ⠈⠉⠙⠒⠲⠤⢤●⣀                          ┃
+     3% ┤                                   ⠉⠉⠓⠒⠒⠤⠤⢤⣀⣀⣀        0.125% ┃
+        │                                             ⠈●⠉⠙⠒⠒⠒⠦⠤⠤⠤⣀⣀⣀★ ┃
+        │                                          0.16%            ⠈⠉┃
+     2% ┤                                                             ┃
+        └┬───────────┬───────────┬───────────┬───────────┬───────────┬┚
+         0          20          40          60          80          100 erasures
+
+    Growth      Mean      Most  Typical    Mean    Worst  Lifetimes
+      rate  erasures  erasures    error   error    error  worn out
+      7.9%       1.7         2   19.03%  -0.69%  +77.57%  none
+      2.9%       5.0         5   12.21%  +0.05%  +55.49%  none
+      1.4%      10.0        10    8.23%  -0.30%  +28.51%  none
+     0.67%      20.0        20    5.59%  -0.17%  +19.85%  none
+     0.37%      35.0        35    4.36%  -0.23%  +15.05%  none
+     0.23%      55.0        55    3.48%  +0.05%  +12.95%  none
+     0.16%      77.1        78    2.79%  +0.03%   +9.52%  none
+    0.125%      97.8        98    2.50%  +0.03%   +8.97%  none
+    0.121%     100.0       100        -       -        -  912, from year 898
+     0.11%     100.0       100        -       -        -  1,000, from year 217
+
+    Best: 0.125% is the slowest growth that never wore out.
+    Its tally is typically off by 2.50%, or 25.0 years of turning.
+
+    Shift  9: use a growth rate of 1/512, typically off by 3.10%
+
+    """
+  with_tool(() => expect_report("-f 18 --shift", expected))
+}
+
 test "when every rate wore out, there's no shift" with scenarios {
   expected = """
     Wheel  30 turns a minute for 1,000 years: 15,778,800,000 turns
