@@ -133,6 +133,16 @@ fn main() -> u8 uses settings, Console, Exit.quit, Log, Stdout {
       }
   }
 
+  // A caution follows the shift exactly when a lifetime of its rate reached its hundredth erasure.
+  claim before io.write_stdout(text) {
+    every report.render_shift(recommended) returned _ {
+      last report.render(_, setup, _) returned _
+        and text.ends_with(report.caution)
+          == (recommended is some(chosen)
+            and trial.reaches_last_erasure(setup, shift.growth_of(chosen.shift)))
+    }
+  }
+
   // That report is what's printed. A blank line and the plan or the shift follow it, if asked for.
   claim before io.write_stdout(text) {
     any cli.read<Options>(_, _, _, _, _) returned options {

@@ -197,6 +197,10 @@ fn figure_after(words: Str, output: Str) -> Int? {
 
 fn wore_out(report: Str) -> Bool { report.contains(", from year ") }
 
+fn cautions_in(report: Str) -> List<Str> {
+  report.lines().filter(line => line.starts_with("Caution"))
+}
+
 fn has_margin(report: Str) -> Bool {
   report.contains("\nBest: ") and not wore_out(report) and not report.contains("Caution")
 }
@@ -244,7 +248,7 @@ test "the help lists --shift, which has no short form and takes no value" with s
   })
 }
 
-test "a shift follows the ordinary report, lasts, and has an ordinary run's error" (
+test "a shift follows the ordinary report, lasts, and has an ordinary run's error and caution" (
   seed: u64,
   pace: Pace,
 ) with scenarios {
@@ -252,15 +256,29 @@ test "a shift follows the ordinary report, lasts, and has an ordinary run's erro
   with_tool(() => {
     result = run_command("{trying} --shift")
     expect result.exit_code == 0 and result.stderr == ""
-    line = result.stdout.strip_prefix(run_command(trying).stdout + "\n")
+    advice = result.stdout.strip_prefix(run_command(trying).stdout + "\n")
       else panic("the ordinary report should come first")
     ["Shift", _, "use", "a", "growth", "rate", "of", fraction, "typically", "off", "by", error] =
-      line.words().list() else panic("one of the usual ten rates lasts, so there's a shift")
+      advice.lines()[0].words().list()
+        else panic("one of the usual ten rates lasts, so there's a shift")
     denominator =
       fraction.trim_prefix("1/").trim_suffix(",").to_float() else panic("the rate is a fraction")
 
     ordinary = run_command("{trying} -g {100.0 / denominator}").stdout
     expect not wore_out(ordinary) and ordinary.contains("Its tally is typically off by {error}, ")
+    expect advice.lines()[1..] == cautions_in(ordinary)
+  })
+}
+
+test "near the edge, a shift has a caution just when an ordinary run of its rate has" (seed: u64)
+    with scenarios {
+  // 3.6% is nearest to 1/32. Across these paces, that loses its margin and then gives way to 1/16.
+  trying = "-f 2 -p {each(45_000, 58_000, 70_000, 90_000)} -n 3 -s {seed}"
+  with_tool(() => {
+    advice = run_command("{trying} -g 3.6 --shift").stdout.cut_text("\nShift  ").1
+      else panic("there's no shift")
+    rate = if advice.starts_with("5:") { 3.125 } else { 6.25 }
+    expect advice.lines()[1..] == cautions_in(run_command("{trying} -g {rate}").stdout)
   })
 }
 
