@@ -1,8 +1,7 @@
 # Notes
 
 ## Open questions
-- **What should `--shift` say when the nearest shift wears out?** The ticket asks for the nearest, "whether that's faster or slower", but a slower one often wears out, and rule 6 forbids advising it. With `--flash 18`, the best rate is 0.125%, and the nearest is 1/1024, which wears out. Rule 6 wins, and the next faster shift that lasts is given, here 1/512. The other choice is `Shift  none`, which would leave the maker with no rate.
-- **Should a shift have a caution of its own?** Its rate can last and yet reach the hundredth erasure when the best rate doesn't, as with `--flash 22 --lifetimes 20`. The ticket puts the star and the caution in the ordinary report, and just the shift after it. So rules 9 and 10 are taken to be about the report's best rate, and a shift gets no caution.
+None.
 
 ## Rules that must always hold
 1. Between erasures, the flash only clears bits.
@@ -13,7 +12,7 @@
 6. I'm never advised to use a growth rate that wore out.
 7. The same options and seed give the same report.
 8. No report has a rate above 1000%, whether I named the rates or not.
-9. I'm cautioned exactly when the advised rate reached its hundredth erasure in at least one of its lifetimes.
+9. The report ends with a caution exactly when its best rate reached its hundredth erasure in at least one of its lifetimes.
 10. The plot has one star when a rate is advised, at that rate's point, and none otherwise.
 11. With the plan's rate and my pace, lifetimes and seed, an ordinary run on the flash needed has neither a worn-out lifetime nor a caution. One byte fewer, where that's allowed, has one or the other.
 12. An ordinary run on the flash used wears nothing out at the Lasts pace. One turn a minute faster, where that's allowed, wears something out.
@@ -21,6 +20,7 @@
 14. The shift's error is the one that an ordinary run of its rate shows.
 15. With `--shift`, the report above the blank line is exactly what I get without it.
 16. On the plot, the only label that's ever beside the star is the advised rate's.
+17. A shift is followed by a caution exactly when an ordinary run of its rate has one.
 
 ## Other rules
 - A year is 365.25 days, the wheel never rests, and years are counted from 1.

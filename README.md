@@ -88,7 +88,12 @@ That prints the ordinary report, for the usual ten rates or those that you name,
 
 Shift 0 is 100%, and each further shift halves the rate. You get the one that's nearest to the report's best rate by ratio, whether it's faster or slower. A slower one often wears out, and such a rate is never advised, so then you get the next faster shift that lasts. The error is that of the shift's own rate, with your flash, pace, lifetimes and seed. If every rate in the report wore out, the line is `Shift  none`.
 
-The star and the caution are about the report's best rate, and not the shift's. To see how near the shift comes to its last erasure, run its rate, which for 1/512 is `-g 0.1953125`.
+If the shift's rate reached its hundredth erasure in any lifetime, a caution follows it, as with `-p 20000 --shift`:
+
+    Shift  9: use a growth rate of 1/512, typically off by 3.13%
+    Caution: it reached the last erasure, so another lifetime could wear out.
+
+This too goes by the lifetimes tried. The report keeps its own star and caution, which are about its best rate, so a run can have two cautions. To see how near the shift comes to its last erasure, run its rate, which for 1/512 is `-g 0.1953125`.
 
 ## Options
 | Option | Default | Meaning |
@@ -140,6 +145,7 @@ Proved, for every choice of options:
 **A shift**
 - It never wore out, and its error is the one that an ordinary run of its rate gets, with your flash, pace, lifetimes and seed.
 - It's the nearest shift to the best rate if that lasts, and otherwise the next faster one that does. There's no shift only if none of those lasts, or there's no best rate. Finding the nearest, and working out a shift's rate, are only tested.
+- The output ends with the caution exactly when the shift's rate reached its hundredth erasure in some lifetime, so never after `Shift  none`.
 - The report is made from the same results with `--shift` as without it.
 
 **The output**

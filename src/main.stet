@@ -134,10 +134,10 @@ fn main() -> u8 uses settings, Console, Exit.quit, Log, Stdout {
   }
 
   // A caution follows the shift exactly when a lifetime of its rate reached its hundredth erasure.
-  claim before io.write_stdout(text) {
-    every report.render_shift(recommended) returned _ {
+  claim before io.write_stdout(_) {
+    every report.render_shift(recommended) returned lines {
       last report.render(_, setup, _) returned _
-        and text.ends_with(report.caution)
+        and lines.ends_with(report.caution)
           == (recommended is some(chosen)
             and trial.reaches_last_erasure(setup, shift.growth_of(chosen.shift)))
     }
@@ -148,8 +148,8 @@ fn main() -> u8 uses settings, Console, Exit.quit, Log, Stdout {
     any cli.read<Options>(_, _, _, _, _) returned options {
       last report.render returned rendered
         and if options.shift {
-          last report.render_shift returned line
-            and text == rendered.bytes + "\n".bytes + line.bytes
+          last report.render_shift returned lines
+            and text == rendered.bytes + "\n".bytes + lines.bytes
         } else if options.within is none {
           text == rendered.bytes
         } else {

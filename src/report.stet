@@ -73,7 +73,7 @@ fn verdict(trials: [Trial]) -> Text {
   years_off = (errors.typical * F64(wheel.years)).to_fixed(1)
   text = advice(trials[at].growth)
     + "Its tally is typically off by {percent(errors.typical)}, or {years_off} years of turning.\n"
-  if trials[at].most_erasures == flash.max_erasures { text + caution } else { text }
+  if trials[at].reached_last_erasure() { text + caution } else { text }
 }
 
 fn advice(growth: Growth) -> Text {
@@ -118,10 +118,13 @@ fn lasts_line(plan: Plan) -> Text {
 }
 
 pub fn render_shift(recommended: Recommendation?) -> Text {
+  claim result.ends_with(caution) == (recommended is some(chosen) and chosen.reached_last_erasure)
+
   chosen = recommended else return "Shift  none\n"
   rate = "1/{shift.denominator(chosen.shift)}"
   error = percent(chosen.typical_error)
-  "Shift  {chosen.shift}: use a growth rate of {rate}, typically off by {error}\n"
+  line = "Shift  {chosen.shift}: use a growth rate of {rate}, typically off by {error}\n"
+  if chosen.reached_last_erasure { line + caution } else { line }
 }
 
 fn percent(fraction: F64) -> Text { "{(100.0 * fraction).to_fixed(2)}%" }

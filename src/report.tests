@@ -131,7 +131,8 @@ test "every goal prints as it was typed, less its trailing zeros" {
 }
 
 test "a shift's fraction has no commas, and its error prints as in the table" {
-  expect render_shift(Recommendation { shift: 19, typical_error: 0.000_96 })
+  chosen = Recommendation { shift: 19, typical_error: 0.000_96, reached_last_erasure: false }
+  expect render_shift(chosen)
     == "Shift  19: use a growth rate of 1/524288, typically off by 0.10%\n"
   expect render_shift(none) == "Shift  none\n"
 }

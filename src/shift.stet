@@ -26,8 +26,8 @@ fn nearest(growth: UsableGrowth) -> Shift {
   shift
 }
 
-// A shift to use, and the typical error of its own rate, as a fraction of the true count.
-pub data Recommendation { shift: Shift, typical_error: F64 }
+// A shift to use, and how its own rate did. The error is a fraction of the true count.
+pub data Recommendation { shift: Shift, typical_error: F64, reached_last_erasure: Bool }
 
 pub spec fn is_error_of(chosen: Recommendation, setup: Setup) -> Bool {
   trial.run(setup, growth_of(chosen.shift)).outcome is :lasted(errors)
@@ -40,6 +40,10 @@ pub fn recommend(setup: Setup, trials: [Trial]) -> Recommendation? {
   // No lifetime wears out at the rate that's advised, and its error is an ordinary trial's.
   claim if result is some(chosen) {
     trial.always_lasts(setup, growth_of(chosen.shift)) and is_error_of(chosen, setup)
+  }
+
+  claim if result is some(chosen) {
+    chosen.reached_last_erasure == trial.reaches_last_erasure(setup, growth_of(chosen.shift))
   }
 
   // The nearest shift, and each faster one, is passed over only if it wears out.
@@ -56,8 +60,13 @@ pub fn recommend(setup: Setup, trials: [Trial]) -> Recommendation? {
   // The best rate lasted, so it's above 0: no flash can count a millennium exactly.
   best = trials[try trial.best(trials)]
   for shift in reverse 0..=nearest(best.growth) {
-    if trial.run(setup, growth_of(shift)).outcome is :lasted(errors) {
-      return Recommendation { shift, typical_error: errors.typical }
+    tried = trial.run(setup, growth_of(shift))
+    if tried.outcome is :lasted(errors) {
+      return Recommendation {
+        shift,
+        typical_error: errors.typical,
+        reached_last_erasure: tried.reached_last_erasure(),
+      }
     }
   }
 

@@ -42,7 +42,7 @@ test "the nearest shift to the best rate is recommended, faster or slower, with 
   (best, shift, rate) = each((0.143, 9, 0.1953125), (0.26, 9, 0.1953125), (1000.0, 0, 100.0))
   :lasted(errors) = trial.run(millennium, rate).outcome else panic("these rates fit in 16 bytes")
   expect recommended(millennium, [1000.0, best, 0.1])
-    == Recommendation { shift, typical_error: errors.typical }
+    == Recommendation { shift, typical_error: errors.typical, reached_last_erasure: false }
 }
 
 test "a nearest shift that wears out gives way to the next faster one" {
@@ -54,13 +54,16 @@ test "a nearest shift that wears out gives way to the next faster one" {
   :wore_out(losses) = trial.run(setup, 0.09765625).outcome else panic("1/1024 should wear out")
   :lasted(errors) = trial.run(setup, 0.1953125).outcome else panic("1/512 should last")
   expect (losses.count == setup.lifetimes) == all_wear_out and nearest(0.125) == 10
-  expect recommended(setup, [0.125]) == Recommendation { shift: 9, typical_error: errors.typical }
+  expect recommended(setup, [0.125])
+    == Recommendation { shift: 9, typical_error: errors.typical, reached_last_erasure: false }
 }
 
 test "a shift that reaches its last erasure has lasted, and is recommended" {
   setup = Setup { ..millennium, flash_size: 22 }
   expect trial.run(setup, 0.09765625).most_erasures == 100
-  expect recommended(setup, [0.1])?.shift == 10
+  expect recommended(setup, [0.1]) is some(chosen)
+    and chosen.shift == 10
+    and chosen.reached_last_erasure
 }
 
 test "no shift is recommended if every rate wore out, though a shift near one would last" {

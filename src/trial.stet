@@ -40,6 +40,9 @@ pub data Trial {
   outcome: Outcome,
 }
 
+// A rate that did has no margin, so any advice that rests on this trial comes with a caution.
+pub fn Trial.reached_last_erasure(self) -> Bool { @most_erasures == flash.max_erasures }
+
 type Totals {
   erasures: Int = 0,
   most_erasures: Erasures = 0,

@@ -16,6 +16,12 @@ agrees_with_theory() {
   } END { exit bad || rows != rates }' "$1"
 }
 
+# readme_samples WORD
+# Prints README.md's indented samples that begin with this word.
+readme_samples() {
+  sed -n "/^    $1  /,/^\$/s/^    //p" "$(dirname "$0")/../README.md"
+}
+
 # The default run has 10,000 lifetimes of 15.8 billion turns each. The spec asks for hundreds in
 # seconds, so this limit is generous even on a slow machine.
 start=$(date +%s)
@@ -32,9 +38,10 @@ awk '/^```/ { inside = !inside; next } inside' "$(dirname "$0")/../README.md" | 
 "$PROGRAM" --within 5 | tail -n 4 > plan
 sed -nE 's/^    ((Goal|Needs|Score|Lasts)  )/\1/p' "$(dirname "$0")/../README.md" | diff - plan
 
-# And the shift, after that same report and a blank line.
+# And the shift, after that same report and a blank line, and then the one that has a caution.
 "$PROGRAM" --shift > shifted
-{ cat default; echo; sed -nE 's/^    (Shift  )/\1/p' "$(dirname "$0")/../README.md"; } | diff - shifted
+"$PROGRAM" --pace 20000 --shift | tail -n 2 >> shifted
+{ cat default; echo; readme_samples Shift; } | diff - shifted
 
 # At the fastest pace, the last steps have chances below a float's last place. Fast growth has rare,
 # huge errors, so its typical error is noisier.
