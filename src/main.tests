@@ -695,6 +695,7 @@ test "a goal of 5% is planned on the flash that it needs" with scenarios {
     Needs  37 bytes
     Score  995 of 1,000 lifetimes ended within 5%
     Lasts  at up to 35 turns a minute, on 37 bytes
+    Caution: at that pace it reached the last erasure, so another lifetime could wear out.
 
     """
   with_tool(() => expect_report("--within 5", expected))
@@ -738,6 +739,7 @@ test "a plan goes by the flash, pace, lifetimes and seed that are given" with sc
     Needs  192 bytes
     Score  100 of 100 lifetimes ended within 2.1%
     Lasts  at up to 11,252 turns a minute, on 256 bytes
+    Caution: at that pace it reached the last erasure, so another lifetime could wear out.
 
     """
   with_tool(() => expect_report("-w 2.10 -f 256 -p 60 -n 100 -s 7", expected))
@@ -782,6 +784,7 @@ test "a plan for a byte less than is needed keeps the caution, and has a score" 
     Needs  721 bytes
     Score  50 of 50 lifetimes ended within 1%
     Lasts  at up to 34 turns a minute, on 720 bytes
+    Caution: at that pace it reached the last erasure, so another lifetime could wear out.
 
     """
   with_tool(() => expect_report("-w 1 -f 720 -n 50", expected))
@@ -910,6 +913,50 @@ test "the loosest goal needs the least flash, and lasts at every pace" with scen
 
     """
   with_tool(() => expect_report("-w 100 -p 1 -n 1", expected))
+}
+
+test "a plan that lasts at every pace can still have no margin at the fastest" with scenarios {
+  expected = """
+    Wheel  30 turns a minute for 1,000 years: 15,778,800,000 turns
+    Flash  18 bytes and 100 erasures: enough to count to 13,836
+    Trial  100 lifetimes at each growth rate, from seed 108
+
+    Typical error     ● a growth rate, as measured     ★ the best     ⠤⠤ theory
+    20% ┤ ⢇                                                           ┃ worn out
+        │ ⢸                                                           ┃
+        │  ⣇                                                          ┃
+        │  ⠸⡄                                                         ┃
+        │   ⢱⡀                                                        ┃
+    10% ┤    ⠱⡄                                                       ┃
+        │     ⠙⢦⡀                                                     ┃
+        │       ⠙⢦⡀                                                   ┃
+        │         ⠙⠢⣄                                                 ┃
+        │            ⠙⠲⢤⣀                                             ┃
+     5% ┤               ⠈⠙⠲⠤⣄⡀                                        ┃
+        │                    ⠉⠙⠒⠦⠤⣀⣀       0.223%                     ┃
+        │                          ⠈⠉⠙⠒⠲⠤⢤⣀★                          ┃
+     3% ┤                                   ⠉⠉⠓⠒⠒⠤⠤⢤⣀⣀⣀               ┃
+        │                                             ⠈⠉⠉⠙⠒⠒⠒⠦⠤⠤⠤⣀⣀⣀⣀ ┃
+        │                                                           ⠈⠉┃
+     2% ┤                                                             ┃
+        └┬───────────┬───────────┬───────────┬───────────┬───────────┬┚
+         0          20          40          60          80          100 erasures
+
+    Growth      Mean      Most  Typical    Mean   Worst  Lifetimes
+      rate  erasures  erasures    error   error   error  worn out
+    0.223%      56.3        57    3.40%  -0.03%  +8.91%  none
+
+    Best: 0.223% is the slowest growth that never wore out.
+    Its tally is typically off by 3.40%, or 34.0 years of turning.
+
+    Goal   within 10.02%, with a growth rate of 0.223%
+    Needs  11 bytes
+    Score  100 of 100 lifetimes ended within 10.02%
+    Lasts  at up to 17,000,000 turns a minute, on 18 bytes
+    Caution: at that pace it reached the last erasure, so another lifetime could wear out.
+
+    """
+  with_tool(() => expect_report("-w 10.02 -f 18 -n 100", expected))
 }
 
 test "the usual ten rates lead to a shift of 9" with scenarios {
