@@ -123,6 +123,18 @@ fn main() -> u8 uses settings, Console, Exit.quit, Log, Stdout {
       and (tried.outcome is :lasted(_)) == trial.always_lasts(setup, chosen.growth)
   }
 
+  // A caution follows the plan exactly when a lifetime at its pace reaches its hundredth erasure.
+  claim before io.write_stdout(_) {
+    every report.render_plan(chosen, setup, _) returned lines {
+      lines.ends_with(report.pace_caution)
+        == (chosen.fastest_pace is some(pace)
+          and trial.reaches_last_erasure(
+            plan.at_pace(pace, chosen.flash_used, setup),
+            chosen.growth,
+          ))
+    }
+  }
+
   // The shift is the one for that report. It never wore out, and its error is an ordinary trial's.
   claim before report.render_shift(recommended) {
     last report.render(_, setup, trials) returned _

@@ -229,6 +229,26 @@ test "an ordinary run lasts at the plan's pace, and not a turn a minute faster" 
   })
 }
 
+test "a plan's pace has a caution just when an ordinary run at that pace has" (seed: u64)
+    with scenarios {
+  // On two bytes, these last at no pace, at a few turns a minute, at tens, at about the fastest
+  // pace and at every pace.
+  (goal, rate) = each(("21", 0.98), ("29", 1.86), ("31.5", 2.2), ("41.25", 3.78), ("60", 8.0))
+  trying = "-f 2 -n 3 -s {seed}"
+  with_tool(() => {
+    advice =
+      run_command("-w {goal} {trying}").stdout.cut_text("\nLasts  ").1 else panic("there's no plan")
+    if figure_after("at up to ", advice) is some(pace)
+        and run_command("-g {rate} -p {pace} {trying}").stdout.contains("Caution") {
+      expect advice.lines()[1..] == [
+        "Caution: at that pace it reached the last erasure, so another lifetime could wear out.",
+      ]
+    } else {
+      expect advice.lines().size == 1
+    }
+  })
+}
+
 test "a shift can't be asked for together with a goal" with scenarios {
   options = each("-w 5 --shift", "--shift --within 5", "-w 5 -g 1 --shift")
   with_tool(() => {

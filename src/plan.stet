@@ -16,7 +16,7 @@ pub data Plan {
   fastest_pace: Pace?,  // This is none if the flash used wears out at every pace.
 }
 
-spec fn at_pace(pace: Pace, flash_size: FlashSize, setup: Setup) -> Setup {
+pub spec fn at_pace(pace: Pace, flash_size: FlashSize, setup: Setup) -> Setup {
   Setup { ..setup, turns: pace * 60 * 24 * 365_250, flash_size, goal: none }
 }
 

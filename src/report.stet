@@ -81,6 +81,10 @@ fn advice(growth: Growth) -> Text {
 }
 
 pub const caution = "Caution: it reached the last erasure, so another lifetime could wear out.\n"
+
+pub const pace_caution =
+  "Caution: at that pace it reached the last erasure, so another lifetime could wear out.\n"
+
 const no_advice = "Every rate wore out. Try faster growth or more flash.\n"
 
 // `tried` is the report's own trial of the plan's rate.
