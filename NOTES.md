@@ -21,6 +21,7 @@ None.
 15. With `--shift`, the report above the blank line is exactly what I get without it.
 16. On the plot, the only label that's ever beside the star is the advised rate's.
 17. A shift is followed by a caution exactly when an ordinary run of its rate has one.
+18. A Lasts pace is followed by a caution exactly when an ordinary run at that pace, with the plan's rate and the flash used, has one.
 
 ## Other rules
 - A year is 365.25 days, the wheel never rests, and years are counted from 1.
@@ -31,6 +32,6 @@ None.
 - A goal goes by its value and not its spelling, so `-w 2.100` and `-w 21e-1` both mean 2.1%. It's never rounded, so `-w 1.125` is refused.
 - A plan's percents print as the table's rates do. Its lifetimes and turns have commas and singulars, and its bytes have no commas.
 - A goal that can't be met is a result, so the exit code is 0.
-- `--within 1` takes at most four times as long as its ordinary report.
+- `--within 1` takes at most five times as long as its ordinary report.
 - `--shift` gives the shift whose rate is nearest to the best rate by ratio. If that wears out in any lifetime, it gives the next faster one that doesn't, by rule 6.
 - `--shift` with `--within` is refused by a message that names `--shift`, even if `--growth` is given too.

@@ -69,13 +69,15 @@ That prints the ordinary report for one rate, and then a plan:
     Needs  37 bytes
     Score  995 of 1,000 lifetimes ended within 5%
     Lasts  at up to 35 turns a minute, on 37 bytes
+    Caution: at that pace it reached the last erasure, so another lifetime could wear out.
 
 - **Goal.** The rate lets the goal cover three typical errors, so a few lifetimes may still miss it. It's the goal squared and divided by 450, rounded down to three significant digits.
 - **Needs** is the least flash on which none of the lifetimes reaches its hundredth erasure, or "more than 4096 bytes". The report is for that flash, or for 4096 bytes if none is enough. To check a chip that you already have, give its size with `--flash`, which doesn't change what's needed.
 - **Score** counts the report's lifetimes whose final error, in either direction, is at most the goal. It's left out if any of them wore out.
 - **Lasts** is the fastest pace, up to 17,000,000, at which none of the lifetimes wears out on the report's flash. Reaching the hundredth erasure counts as lasting. If the chip is too small, this is below your own pace, or "no pace".
+- **The caution** follows Lasts if any lifetime reaches its hundredth erasure at that pace, on that flash. The report above may have its own caution too, which is about your pace.
 
-Needs and Lasts go by the lifetimes tried. More lifetimes, or another seed, can call for more flash or a slower pace. Lasts leaves no margin at all, so run more lifetimes before you turn a wheel that fast.
+Needs, Lasts and its caution go by the lifetimes tried. More lifetimes, or another seed, can call for more flash or a slower pace. Lasts usually leaves no margin, so run more lifetimes before you turn a wheel that fast.
 
 ## A rate for firmware
 A small controller grows its counter by a bit shift, so its rate has to be 1/1, 1/2, 1/4 and so on. To be told which:
@@ -109,13 +111,13 @@ This too goes by the lifetimes tried. The report keeps its own star and caution,
     tmp/prayer-wheel --flash 2 --pace 5                  # a slow wheel, with two bytes
     tmp/prayer-wheel -g 0.14 -g 0.139 -g 0.138 -n 10000  # a closer look at the edge
 
-On four cores, the default run takes a quarter of a second. The time grows with the flash and the lifetimes, to about a minute for 4096 bytes. A plan runs three trials of its rate, which take about six seconds for `--within 1`, and up to a minute for the tightest goals. A shift adds one trial, or two if the nearest wears out.
+On four cores, the default run takes a quarter of a second. The time grows with the flash and the lifetimes, to about a minute for 4096 bytes. A plan runs up to four trials of its rate, which take about ten seconds for `--within 1`, and up to a minute for the tightest goals. A shift adds one trial, or two if the nearest wears out.
 
 ## How it works
 - **The counter.** With a growth rate of a, a counter that holds c goes up on each turn with probability (1 + a)^-c, and stands for ((1 + a)^c - 1) / a turns. In theory, that's typically off by √(a / 2) of the count.
 - **Skipping ahead.** The wait for the next increment is geometric, so it's drawn directly. A lifetime takes thousands of steps in place of billions.
 - **The flash.** One byte counts the erasures, and each increment clears one bit of the rest. The flash is erased only when none is left. Every increment is written to it, and the final estimate is read from its bytes. Power cuts aren't simulated. The scrap is one erase block, so a cut just after an erasure would lose a real wheel's tally.
-- **Planning.** A lifetime draws the same waits on any flash and at any pace, which only decide where it stops. So one trial on the most flash gives the size needed, and one at the fastest pace gives the first turn on which the chip wears out.
+- **Planning.** A lifetime draws the same waits on any flash and at any pace, which only decide where it stops. So one trial on the most flash gives the size needed, and one at the fastest pace gives the first turn on which the chip wears out. One more, at the Lasts pace, decides its caution.
 
 ## What's proved, and what's tested
 Proved, for every choice of options:
@@ -140,6 +142,7 @@ Proved, for every choice of options:
 - Its report is for the goal's one rate, on the flash that you gave, or else the flash needed, or else 4096 bytes. Working out that rate is only tested.
 - The flash needed is the least on which an ordinary run of that rate neither wears out nor reaches a hundredth erasure. More flash does as well. If no size is found, none up to 4096 bytes is enough.
 - On the report's flash, nothing wears out at the Lasts pace or below, and something does at every faster pace allowed. If no pace is found, every pace wears something out.
+- The plan ends with its caution exactly when there's a Lasts pace, and some lifetime reaches its hundredth erasure at that pace, on the report's flash.
 - There's no Score line if any of the report's lifetimes wore out.
 
 **A shift**
@@ -154,7 +157,7 @@ Proved, for every choice of options:
 These rules share three gaps, which are only tested:
 - **Reading the options** from the command line.
 - **The statistics:** every error, the score, and the table's erasures, apart from whether a rate reached 100.
-- **Printing the results.** The proofs cover which rate is advised, and whether the caution appears. They don't cover the wording, or that the chart, the table, the plan's lines and the shift's line show the figures that were worked out.
+- **Printing the results.** The proofs cover which rate is advised, and whether each caution appears. They don't cover the wording, or that the chart, the table, the plan's lines and the shift's line show the figures that were worked out.
 
 The proofs are about runs that finish without a panic, and rely on the claims of Stet's own libraries. The compiler also checks that the program uses no clock, file, environment variable or outside source of randomness.
 
@@ -166,6 +169,6 @@ Only tested, with fixed seeds for the statistics:
 - Estimates average out near the true count, with the spread that theory gives, over a whole millennium: with the defaults, at the fastest pace and on the most flash. The average is also tested at four rates from 100% to 1000%.
 - The printed chart and table, read back as text, show the trials that the options ask for, and each label is nearer to its own point than to any other. The report at the top of this page is the one that the program prints.
 - The plot has one star when a rate is advised, at that rate's point, and none otherwise. No label is beside it but that rate's, and other rates in its cell take up no room.
-- The rate for each of the 9,991 goals. The plan on this page is the one that the program prints, and `--within 1` takes at most four times as long as its ordinary report.
-- The nearest shift, for every three-digit rate from 0.0001% to 999%. The shift on this page is the one that the program prints.
+- The rate for each of the 9,991 goals. The plan on this page is the one that the program prints, and `--within 1` takes at most five times as long as its ordinary report.
+- The nearest shift, for every three-digit rate from 0.0001% to 999%. The shifts on this page are the ones that the program prints.
 - The default rates, of which the fastest is 760%, and that a seed repeats its report, on one core or three.

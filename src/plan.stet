@@ -5,7 +5,7 @@
 import ./flash { FlashSize }
 import ./goal { Goal, growth_for }
 import ./tally
-import ./trial { Setup, UsableGrowth }
+import ./trial { Setup, Trial, UsableGrowth }
 import ./wheel { Pace }
 
 pub data Plan {
@@ -14,6 +14,7 @@ pub data Plan {
   flash_needed: FlashSize?,  // This is none if no size is enough.
   flash_used: FlashSize,
   fastest_pace: Pace?,  // This is none if the flash used wears out at every pace.
+  pace_reached_last_erasure: Bool,
 }
 
 pub spec fn at_pace(pace: Pace, flash_size: FlashSize, setup: Setup) -> Setup {
@@ -37,11 +38,18 @@ pub fn Plan.new(goal: Goal, setup: Setup, flash_given: FlashSize?) -> Plan {
     }
   }
 
+  claim result.pace_reached_last_erasure
+    == (result.fastest_pace is some(pace)
+      and trial.reaches_last_erasure(at_pace(pace, result.flash_used, setup), result.growth))
+
   growth = growth_for(goal)
   flash_needed = least_flash(setup, growth)
   flash_used = flash_given else flash_needed else flash.max_size
-  fastest_pace = fastest_lasting_pace(Setup { ..setup, flash_size: flash_used }, growth)
-  Plan { goal, growth, flash_needed, flash_used, fastest_pace }
+  on_flash_used = Setup { ..setup, flash_size: flash_used, goal: none }
+  fastest_pace = fastest_lasting_pace(on_flash_used, growth)
+  pace_reached_last_erasure =
+    fastest_pace is some(pace) and trial_at(pace, on_flash_used, growth).reached_last_erasure()
+  Plan { goal, growth, flash_needed, flash_used, fastest_pace, pace_reached_last_erasure }
 }
 
 spec fn has_margin_on(size: FlashSize, setup: Setup, growth: UsableGrowth) -> Bool {
@@ -84,9 +92,12 @@ fn fastest_lasting_pace(setup: Setup, growth: UsableGrowth) -> Pace? {
     lasts_at_pace(pace, setup, growth) == (result is some(fastest) and pace <= fastest)
   }
 
-  at_full_pace = Setup { ..setup, turns: wheel.lifetime_turns(wheel.max_pace) }
-  match trial.run(at_full_pace, growth).outcome {
+  match trial_at(wheel.max_pace, setup, growth).outcome {
     :lasted(_) => wheel.max_pace
     :wore_out(losses) => wheel.fastest_pace_short_of(losses.earliest_turn)
   }
+}
+
+fn trial_at(pace: Pace, setup: Setup, growth: UsableGrowth) -> Trial {
+  trial.run(Setup { ..setup, turns: wheel.lifetime_turns(pace) }, growth)
 }

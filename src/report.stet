@@ -89,17 +89,20 @@ const no_advice = "Every rate wore out. Try faster growth or more flash.\n"
 
 // `tried` is the report's own trial of the plan's rate.
 pub fn render_plan(plan: Plan, setup: Setup, tried: Trial) -> Text {
-  // A rate that wore out has just the other three lines, with no score.
+  // A rate that wore out has just the other lines, with no score.
   claim if tried.outcome is :wore_out(_) {
-    result == goal_line(plan) + needs_line(plan) + lasts_line(plan)
+    result == goal_line(plan) + needs_line(plan) + lasts_lines(plan)
   }
+
+  claim result.ends_with(pace_caution)
+    == (plan.fastest_pace is not none and plan.pace_reached_last_erasure)
 
   score = match tried.outcome {
     :lasted(errors) => score_line(plan, errors.within_goal, setup.lifetimes)
     :wore_out(_) => ""
   }
 
-  goal_line(plan) + needs_line(plan) + score + lasts_line(plan)
+  goal_line(plan) + needs_line(plan) + score + lasts_lines(plan)
 }
 
 fn goal_line(plan: Plan) -> Text {
@@ -116,9 +119,10 @@ fn score_line(plan: Plan, within_goal: Int, lifetimes: Int) -> Text {
   "Score  {share} ended within {F64(plan.goal)}%\n"
 }
 
-fn lasts_line(plan: Plan) -> Text {
+fn lasts_lines(plan: Plan) -> Text {
   pace = plan.fastest_pace else return "Lasts  at no pace, on {plan.flash_used} bytes\n"
-  "Lasts  at up to {pace.with_noun("turn")} a minute, on {plan.flash_used} bytes\n"
+  line = "Lasts  at up to {pace.with_noun("turn")} a minute, on {plan.flash_used} bytes\n"
+  if plan.pace_reached_last_erasure { line + pace_caution } else { line }
 }
 
 pub fn render_shift(recommended: Recommendation?) -> Text {

@@ -83,6 +83,7 @@ const planned = Plan {
   flash_needed: 1234,
   flash_used: 2345,
   fastest_pace: 30,
+  pace_reached_last_erasure: false,
 }
 
 const planned_setup = Setup { turns: 15_778_800_000, flash_size: 2345, lifetimes: 1200, seed: 1 }

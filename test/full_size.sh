@@ -35,8 +35,8 @@ agrees_with_theory default 8 1000 0.1
 awk '/^```/ { inside = !inside; next } inside' "$(dirname "$0")/../README.md" | diff - default
 
 # It gives the plan that README.md shows, too.
-"$PROGRAM" --within 5 | tail -n 4 > plan
-sed -nE 's/^    ((Goal|Needs|Score|Lasts)  )/\1/p' "$(dirname "$0")/../README.md" | diff - plan
+"$PROGRAM" --within 5 | tail -n 5 > plan
+readme_samples Goal | diff - plan
 
 # And the shift, after that same report and a blank line, and then the one that has a caution.
 "$PROGRAM" --shift > shifted
@@ -67,6 +67,13 @@ grep -q ' 1, from year 1$' extremes
 "$PROGRAM" --within 0.1 --pace 17000000 --lifetimes 8 > tightest
 grep -q '^Needs  more than 4096 bytes$' tightest
 grep -q '^Lasts  at no pace, on 4096 bytes$' tightest
+
+# A tight goal that lasts on the most flash has no margin at its pace, as an ordinary run shows.
+"$PROGRAM" --within 0.5 --flash 4096 --lifetimes 8 > tight
+pace=$(awk '$1 == "Lasts" { print $5 }' tight | tr -d ,)
+"$PROGRAM" --growth 0.000555 --flash 4096 --lifetimes 8 --pace "$pace" > at_pace
+tail -n 1 tight | grep -q '^Caution: at that pace '
+tail -n 1 at_pace | grep -q '^Caution: '
 
 # The most flash, at the slowest pace, has the largest shift. The nearest, 19, wears out. The one
 # that's given lasts in an ordinary run, with the same error.

@@ -1,9 +1,9 @@
 #!/bin/sh
-# With the built program, $PROGRAM, `--within 1` takes at most four times as long as its ordinary
+# With the built program, $PROGRAM, `--within 1` takes at most five times as long as its ordinary
 # report.
 set -eu
 
-# A plan runs three trials where the report runs one. A busy machine can slow either run by more
+# A plan runs four trials where the report runs one. A busy machine can slow either run by more
 # than the margin, so this takes the best of five pairs. A search would fail them all.
 for _ in 1 2 3 4 5; do
   start=$(date +%s%N)
@@ -15,7 +15,7 @@ for _ in 1 2 3 4 5; do
   head -n "$(wc -l < ordinary)" plan | diff - ordinary
   grep -q '^Needs  721 bytes$' plan
   echo "the report took $((middle - start)) ns, and the plan $((end - middle)) ns"
-  if [ $((end - middle)) -le $((4 * (middle - start))) ]; then exit 0; fi
+  if [ $((end - middle)) -le $((5 * (middle - start))) ]; then exit 0; fi
 done
 
 exit 1
