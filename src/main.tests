@@ -312,15 +312,20 @@ test "a shift that wears out isn't advised, though it's the nearest" with scenar
   })
 }
 
-// The rest of these tests compare whole reports, character for character.
-fn expect_report(options: Str, expected: Str) {
-  result = run_command(options)
-  expect result.exit_code == 0 and result.stderr == ""
-  expect result.stdout == expected
+// All that one run prints. The run has to succeed, with nothing on standard error.
+fn output_of(options: Str) -> Text {
+  var output = ""
+  with_tool(() => {
+    result = run_command(options)
+    expect result.exit_code == 0 and result.stderr == ""
+    output = result.stdout
+  })
+
+  output
 }
 
 test "growth of exactly 1000 is accepted" with scenarios {
-  expected = """
+  expect output_of("-g 1000") == """
     Wheel  30 turns a minute for 1,000 years: 15,778,800,000 turns
     Flash  16 bytes and 100 erasures: enough to count to 12,220
     Trial  1,000 lifetimes at each growth rate, from seed 108
@@ -354,11 +359,10 @@ test "growth of exactly 1000 is accepted" with scenarios {
     Its tally is typically off by 214.45%, or 2144.5 years of turning.
 
     """
-  with_tool(() => expect_report("-g 1000", expected))
 }
 
 test "advice with no margin ends with a caution" with scenarios {
-  expected = """
+  expect output_of("-g 0.139 -n 100") == """
     Wheel  30 turns a minute for 1,000 years: 15,778,800,000 turns
     Flash  16 bytes and 100 erasures: enough to count to 12,220
     Trial  100 lifetimes at each growth rate, from seed 108
@@ -393,11 +397,10 @@ test "advice with no margin ends with a caution" with scenarios {
     Caution: it reached the last erasure, so another lifetime could wear out.
 
     """
-  with_tool(() => expect_report("-g 0.139 -n 100", expected))
 }
 
 test "the star finds the best rate where no label has room" with scenarios {
-  expected = """
+  expect output_of("-g 0.14 -g 0.141 -g 0.143 -g 0.145") == """
     Wheel  30 turns a minute for 1,000 years: 15,778,800,000 turns
     Flash  16 bytes and 100 erasures: enough to count to 12,220
     Trial  1,000 lifetimes at each growth rate, from seed 108
@@ -435,11 +438,10 @@ test "the star finds the best rate where no label has room" with scenarios {
     Caution: it reached the last erasure, so another lifetime could wear out.
 
     """
-  with_tool(() => expect_report("-g 0.14 -g 0.141 -g 0.143 -g 0.145", expected))
 }
 
 test "the star shows where other rates share its cell" with scenarios {
-  expected = """
+  expect output_of("-g 0.144 -g 0.143 -g 0.145") == """
     Wheel  30 turns a minute for 1,000 years: 15,778,800,000 turns
     Flash  16 bytes and 100 erasures: enough to count to 12,220
     Trial  1,000 lifetimes at each growth rate, from seed 108
@@ -475,12 +477,11 @@ test "the star shows where other rates share its cell" with scenarios {
     Its tally is typically off by 2.60%, or 26.0 years of turning.
 
     """
-  with_tool(() => expect_report("-g 0.144 -g 0.143 -g 0.145", expected))
 }
 
 test "the star has its own label, though a rate that shares its cell was named first"
     with scenarios {
-  expected = """
+  expect output_of("-g 5 -g 4") == """
     Wheel  30 turns a minute for 1,000 years: 15,778,800,000 turns
     Flash  16 bytes and 100 erasures: enough to count to 12,220
     Trial  1,000 lifetimes at each growth rate, from seed 108
@@ -515,12 +516,11 @@ test "the star has its own label, though a rate that shares its cell was named f
     Its tally is typically off by 14.14%, or 141.4 years of turning.
 
     """
-  with_tool(() => expect_report("-g 5 -g 4", expected))
 }
 
 test "a dot that rates share keeps the first one's label, and the star has the best one's"
     with scenarios {
-  expected = """
+  expect output_of("-g 5 -g 4 -g 1.2 -g 1.1") == """
     Wheel  30 turns a minute for 1,000 years: 15,778,800,000 turns
     Flash  16 bytes and 100 erasures: enough to count to 12,220
     Trial  1,000 lifetimes at each growth rate, from seed 108
@@ -557,11 +557,10 @@ test "a dot that rates share keeps the first one's label, and the star has the b
     Its tally is typically off by 7.35%, or 73.5 years of turning.
 
     """
-  with_tool(() => expect_report("-g 5 -g 4 -g 1.2 -g 1.1", expected))
 }
 
 test "the star has one label, though its rate was named twice" with scenarios {
-  expected = """
+  expect output_of("-g 0.144 -g 0.143 -g 0.143") == """
     Wheel  30 turns a minute for 1,000 years: 15,778,800,000 turns
     Flash  16 bytes and 100 erasures: enough to count to 12,220
     Trial  1,000 lifetimes at each growth rate, from seed 108
@@ -597,11 +596,10 @@ test "the star has one label, though its rate was named twice" with scenarios {
     Its tally is typically off by 2.60%, or 26.0 years of turning.
 
     """
-  with_tool(() => expect_report("-g 0.144 -g 0.143 -g 0.143", expected))
 }
 
 test "99 erasures get no caution, though a rate that wore out has 100" with scenarios {
-  expected = """
+  expect output_of("-g 1 -g 0.141 -g 0.138") == """
     Wheel  30 turns a minute for 1,000 years: 15,778,800,000 turns
     Flash  16 bytes and 100 erasures: enough to count to 12,220
     Trial  1,000 lifetimes at each growth rate, from seed 108
@@ -637,11 +635,10 @@ test "99 erasures get no caution, though a rate that wore out has 100" with scen
     Its tally is typically off by 2.65%, or 26.5 years of turning.
 
     """
-  with_tool(() => expect_report("-g 1 -g 0.141 -g 0.138", expected))
 }
 
 test "when every rate wore out, there's no caution and no star in the plot" with scenarios {
-  expected = """
+  expect output_of("-g 0.139") == """
     Wheel  30 turns a minute for 1,000 years: 15,778,800,000 turns
     Flash  16 bytes and 100 erasures: enough to count to 12,220
     Trial  1,000 lifetimes at each growth rate, from seed 108
@@ -674,11 +671,10 @@ test "when every rate wore out, there's no caution and no star in the plot" with
     Every rate wore out. Try faster growth or more flash.
 
     """
-  with_tool(() => expect_report("-g 0.139", expected))
 }
 
 test "a goal of 5% is planned on the flash that it needs" with scenarios {
-  expected = """
+  expect output_of("--within 5") == """
     Wheel  30 turns a minute for 1,000 years: 15,778,800,000 turns
     Flash  37 bytes and 100 erasures: enough to count to 29,188
     Trial  1,000 lifetimes at each growth rate, from seed 108
@@ -718,11 +714,10 @@ test "a goal of 5% is planned on the flash that it needs" with scenarios {
     Caution: at that pace it reached the last erasure, so another lifetime could wear out.
 
     """
-  with_tool(() => expect_report("--within 5", expected))
 }
 
 test "a plan goes by the flash, pace, lifetimes and seed that are given" with scenarios {
-  expected = """
+  expect output_of("-w 2.10 -f 256 -p 60 -n 100 -s 7") == """
     Wheel  60 turns a minute for 1,000 years: 31,557,600,000 turns
     Flash  256 bytes and 100 erasures: enough to count to 206,140
     Trial  100 lifetimes at each growth rate, from seed 7
@@ -762,11 +757,10 @@ test "a plan goes by the flash, pace, lifetimes and seed that are given" with sc
     Caution: at that pace it reached the last erasure, so another lifetime could wear out.
 
     """
-  with_tool(() => expect_report("-w 2.10 -f 256 -p 60 -n 100 -s 7", expected))
 }
 
 test "a plan for a byte less than is needed keeps the caution, and has a score" with scenarios {
-  expected = """
+  expect output_of("-w 1 -f 720 -n 50") == """
     Wheel  30 turns a minute for 1,000 years: 15,778,800,000 turns
     Flash  720 bytes and 100 erasures: enough to count to 581,052
     Trial  50 lifetimes at each growth rate, from seed 108
@@ -807,11 +801,10 @@ test "a plan for a byte less than is needed keeps the caution, and has a score" 
     Caution: at that pace it reached the last erasure, so another lifetime could wear out.
 
     """
-  with_tool(() => expect_report("-w 1 -f 720 -n 50", expected))
 }
 
 test "a plan for 16 bytes that wear out has no score, and a slower pace" with scenarios {
-  expected = """
+  expect output_of("-w 7.5 -f 16") == """
     Wheel  30 turns a minute for 1,000 years: 15,778,800,000 turns
     Flash  16 bytes and 100 erasures: enough to count to 12,220
     Trial  1,000 lifetimes at each growth rate, from seed 108
@@ -848,11 +841,10 @@ test "a plan for 16 bytes that wear out has no score, and a slower pace" with sc
     Lasts  at up to 5 turns a minute, on 16 bytes
 
     """
-  with_tool(() => expect_report("-w 7.5 -f 16", expected))
 }
 
 test "a goal that no flash can meet is a result" with scenarios {
-  expected = """
+  expect output_of("-w 0.3 -n 10") == """
     Wheel  30 turns a minute for 1,000 years: 15,778,800,000 turns
     Flash  4096 bytes and 100 erasures: enough to count to 3,308,860
     Trial  10 lifetimes at each growth rate, from seed 108
@@ -889,11 +881,10 @@ test "a goal that no flash can meet is a result" with scenarios {
     Lasts  at no pace, on 4096 bytes
 
     """
-  with_tool(() => expect_report("-w 0.3 -n 10", expected))
 }
 
 test "the loosest goal needs the least flash, and lasts at every pace" with scenarios {
-  expected = """
+  expect output_of("-w 100 -p 1 -n 1") == """
     Wheel  1 turn a minute for 1,000 years: 525,960,000 turns
     Flash  2 bytes and 100 erasures: enough to count to 908
     Trial  1 lifetime at each growth rate, from seed 108
@@ -932,11 +923,10 @@ test "the loosest goal needs the least flash, and lasts at every pace" with scen
     Lasts  at up to 17,000,000 turns a minute, on 2 bytes
 
     """
-  with_tool(() => expect_report("-w 100 -p 1 -n 1", expected))
 }
 
 test "a plan that lasts at every pace can still have no margin at the fastest" with scenarios {
-  expected = """
+  expect output_of("-w 10.02 -f 18 -n 100") == """
     Wheel  30 turns a minute for 1,000 years: 15,778,800,000 turns
     Flash  18 bytes and 100 erasures: enough to count to 13,836
     Trial  100 lifetimes at each growth rate, from seed 108
@@ -976,11 +966,10 @@ test "a plan that lasts at every pace can still have no margin at the fastest" w
     Caution: at that pace it reached the last erasure, so another lifetime could wear out.
 
     """
-  with_tool(() => expect_report("-w 10.02 -f 18 -n 100", expected))
 }
 
 test "the usual ten rates lead to a shift of 9" with scenarios {
-  expected = """
+  expect output_of("--shift") == """
     Wheel  30 turns a minute for 1,000 years: 15,778,800,000 turns
     Flash  16 bytes and 100 erasures: enough to count to 12,220
     Trial  1,000 lifetimes at each growth rate, from seed 108
@@ -1025,11 +1014,10 @@ test "the usual ten rates lead to a shift of 9" with scenarios {
     Shift  9: use a growth rate of 1/512, typically off by 3.10%
 
     """
-  with_tool(() => expect_report("--shift", expected))
 }
 
 test "35.35% is nearer to 1/4 than to 1/2" with scenarios {
-  expected = """
+  expect output_of("-g 35.35 -n 100 --shift") == """
     Wheel  30 turns a minute for 1,000 years: 15,778,800,000 turns
     Flash  16 bytes and 100 erasures: enough to count to 12,220
     Trial  100 lifetimes at each growth rate, from seed 108
@@ -1065,11 +1053,10 @@ test "35.35% is nearer to 1/4 than to 1/2" with scenarios {
     Shift  2: use a growth rate of 1/4, typically off by 37.66%
 
     """
-  with_tool(() => expect_report("-g 35.35 -n 100 --shift", expected))
 }
 
 test "35.36% is nearer to 1/2 than to 1/4" with scenarios {
-  expected = """
+  expect output_of("--shift -g 35.36 -n 100") == """
     Wheel  30 turns a minute for 1,000 years: 15,778,800,000 turns
     Flash  16 bytes and 100 erasures: enough to count to 12,220
     Trial  100 lifetimes at each growth rate, from seed 108
@@ -1105,11 +1092,10 @@ test "35.36% is nearer to 1/2 than to 1/4" with scenarios {
     Shift  1: use a growth rate of 1/2, typically off by 46.57%
 
     """
-  with_tool(() => expect_report("--shift -g 35.36 -n 100", expected))
 }
 
 test "a best rate above 100% gives shift 0" with scenarios {
-  expected = """
+  expect output_of("-g 1000 -f 2 -n 20 --shift") == """
     Wheel  30 turns a minute for 1,000 years: 15,778,800,000 turns
     Flash  2 bytes and 100 erasures: enough to count to 908
     Trial  20 lifetimes at each growth rate, from seed 108
@@ -1145,11 +1131,10 @@ test "a best rate above 100% gives shift 0" with scenarios {
     Shift  0: use a growth rate of 1/1, typically off by 55.19%
 
     """
-  with_tool(() => expect_report("-g 1000 -f 2 -n 20 --shift", expected))
 }
 
 test "a shift goes by the flash, pace, lifetimes and seed that are given" with scenarios {
-  expected = """
+  expect output_of("-g 4 -g 0.03 -g 0.001 -f 256 -p 60 -n 50 -s 7 --shift") == """
     Wheel  60 turns a minute for 1,000 years: 31,557,600,000 turns
     Flash  256 bytes and 100 erasures: enough to count to 206,140
     Trial  50 lifetimes at each growth rate, from seed 7
@@ -1187,11 +1172,10 @@ test "a shift goes by the flash, pace, lifetimes and seed that are given" with s
     Shift  12: use a growth rate of 1/4096, typically off by 1.07%
 
     """
-  with_tool(() => expect_report("-g 4 -g 0.03 -g 0.001 -f 256 -p 60 -n 50 -s 7 --shift", expected))
 }
 
 test "the report keeps its caution, above the shift" with scenarios {
-  expected = """
+  expect output_of("-g 0.139 -n 100 --shift") == """
     Wheel  30 turns a minute for 1,000 years: 15,778,800,000 turns
     Flash  16 bytes and 100 erasures: enough to count to 12,220
     Trial  100 lifetimes at each growth rate, from seed 108
@@ -1228,11 +1212,10 @@ test "the report keeps its caution, above the shift" with scenarios {
     Shift  9: use a growth rate of 1/512, typically off by 3.13%
 
     """
-  with_tool(() => expect_report("-g 0.139 -n 100 --shift", expected))
 }
 
 test "a shift with no margin has a caution, though the report has none" with scenarios {
-  expected = """
+  expect output_of("-p 20000 --shift") == """
     Wheel  20,000 turns a minute for 1,000 years: 10,519,200,000,000 turns
     Flash  16 bytes and 100 erasures: enough to count to 12,220
     Trial  1,000 lifetimes at each growth rate, from seed 108
@@ -1278,11 +1261,10 @@ test "a shift with no margin has a caution, though the report has none" with sce
     Caution: it reached the last erasure, so another lifetime could wear out.
 
     """
-  with_tool(() => expect_report("-p 20000 --shift", expected))
 }
 
 test "the report and the shift can each have a caution" with scenarios {
-  expected = """
+  expect output_of("-p 20000 -g 0.1953125 --shift") == """
     Wheel  20,000 turns a minute for 1,000 years: 10,519,200,000,000 turns
     Flash  16 bytes and 100 erasures: enough to count to 12,220
     Trial  1,000 lifetimes at each growth rate, from seed 108
@@ -1320,11 +1302,10 @@ test "the report and the shift can each have a caution" with scenarios {
     Caution: it reached the last erasure, so another lifetime could wear out.
 
     """
-  with_tool(() => expect_report("-p 20000 -g 0.1953125 --shift", expected))
 }
 
 test "a shift with 99 erasures has no caution" with scenarios {
-  expected = """
+  expect output_of("-p 16000 -g 0.2 -n 100 --shift") == """
     Wheel  16,000 turns a minute for 1,000 years: 8,415,360,000,000 turns
     Flash  16 bytes and 100 erasures: enough to count to 12,220
     Trial  100 lifetimes at each growth rate, from seed 108
@@ -1360,11 +1341,10 @@ test "a shift with 99 erasures has no caution" with scenarios {
     Shift  9: use a growth rate of 1/512, typically off by 3.04%
 
     """
-  with_tool(() => expect_report("-p 16000 -g 0.2 -n 100 --shift", expected))
 }
 
 test "a shift has no caution for the nearer one that wore out" with scenarios {
-  expected = """
+  expect output_of("-f 18 --shift") == """
     Wheel  30 turns a minute for 1,000 years: 15,778,800,000 turns
     Flash  18 bytes and 100 erasures: enough to count to 13,836
     Trial  1,000 lifetimes at each growth rate, from seed 108
@@ -1409,11 +1389,10 @@ test "a shift has no caution for the nearer one that wore out" with scenarios {
     Shift  9: use a growth rate of 1/512, typically off by 3.10%
 
     """
-  with_tool(() => expect_report("-f 18 --shift", expected))
 }
 
 test "when every rate wore out, there's no shift" with scenarios {
-  expected = """
+  expect output_of("-g 0.1 -n 10 --shift") == """
     Wheel  30 turns a minute for 1,000 years: 15,778,800,000 turns
     Flash  16 bytes and 100 erasures: enough to count to 12,220
     Trial  10 lifetimes at each growth rate, from seed 108
@@ -1448,5 +1427,4 @@ test "when every rate wore out, there's no shift" with scenarios {
     Shift  none
 
     """
-  with_tool(() => expect_report("-g 0.1 -n 10 --shift", expected))
 }
