@@ -1,8 +1,27 @@
-// These tests run the real main on a simulated machine.
+// The tests that run the real main, on a simulated machine, share these helpers.
 import server/scenarios { run_command }
 import ./printed
 
-fn with_tool(scene: fn()) { scenarios.run(main, autostart: false, scene) }
+// The scene can call `run_command` as often as it likes.
+pub fn with_tool(scene: fn()) { scenarios.run(main, autostart: false, scene) }
+
+// All that one run prints. The run has to succeed, with nothing on standard error.
+pub fn output_of(options: Str) -> Text {
+  var output = ""
+  with_tool(() => {
+    result = run_command(options)
+    expect result.exit_code == 0 and result.stderr == ""
+    output = result.stdout
+  })
+
+  output
+}
+
+pub fn wore_out(output: Str) -> Bool { output.contains(", from year ") }
+
+pub fn cautions_in(output: Str) -> List<Str> {
+  output.lines().filter(line => line.contains("Caution"))
+}
 
 test "the report describes the wheel, and names the best rate" with scenarios {
   with_tool(() => {
@@ -195,14 +214,8 @@ fn figure_after(words: Str, output: Str) -> Int? {
   rest.cut(' ').0.replace(",", "").to_int()
 }
 
-fn wore_out(report: Str) -> Bool { report.contains(", from year ") }
-
-fn cautions_in(report: Str) -> List<Str> {
-  report.lines().filter(line => line.starts_with("Caution"))
-}
-
 fn has_margin(report: Str) -> Bool {
-  report.contains("\nBest: ") and not wore_out(report) and not report.contains("Caution")
+  report.contains("\nBest: ") and not wore_out(report) and cautions_in(report).is_empty()
 }
 
 test "an ordinary run has a margin on the flash needed, and not on a byte fewer" with scenarios {
@@ -239,7 +252,7 @@ test "a plan's pace has a caution just when an ordinary run at that pace has" (s
     advice =
       run_command("-w {goal} {trying}").stdout.cut_text("\nLasts  ").1 else panic("there's no plan")
     if figure_after("at up to ", advice) is some(pace)
-        and run_command("-g {rate} -p {pace} {trying}").stdout.contains("Caution") {
+        and not cautions_in(run_command("-g {rate} -p {pace} {trying}").stdout).is_empty() {
       expect advice.lines()[1..] == [
         "Caution: at that pace it reached the last erasure, so another lifetime could wear out.",
       ]
@@ -310,18 +323,6 @@ test "a shift that wears out isn't advised, though it's the nearest" with scenar
     expect output.contains("\nBest: 0.125% ")
     expect output.contains("\n\nShift  9: use a growth rate of 1/512, ")
   })
-}
-
-// All that one run prints. The run has to succeed, with nothing on standard error.
-fn output_of(options: Str) -> Text {
-  var output = ""
-  with_tool(() => {
-    result = run_command(options)
-    expect result.exit_code == 0 and result.stderr == ""
-    output = result.stdout
-  })
-
-  output
 }
 
 test "growth of exactly 1000 is accepted" with scenarios {
