@@ -1,6 +1,5 @@
 // The tests that run the real main, on a simulated machine, share these helpers.
 import server/scenarios { run_command }
-import ./printed
 
 // The scene can call `run_command` as often as it likes.
 pub fn with_tool(scene: fn()) { scenarios.run(main, autostart: false, scene) }
@@ -56,41 +55,11 @@ test "the rates that it picks suit another flash and pace too" with scenarios {
 
 // No option has its default. The first three rates last, the fourth wears out in some lifetimes,
 // and the last in all of them.
-const slow_wheel = "-f 3 -p 2 -n 100 -s 7 -g 5 -g 1.2 -g 20 -g 0.94 -g 0.5"
+pub const slow_wheel = "-f 3 -p 2 -n 100 -s 7 -g 5 -g 1.2 -g 20 -g 0.94 -g 0.5"
 
-fn slow_wheel_trials() -> List<trial.Trial> {
+pub fn slow_wheel_trials() -> List<trial.Trial> {
   setup = Setup { turns: 1_051_920_000, flash_size: 3, lifetimes: 100, seed: 7 }
   [5.0, 1.2, 20.0, 0.94, 0.5].map(growth => trial.run(setup, growth))
-}
-
-test "the printed chart shows the trials that the options ask for" with scenarios {
-  with_tool(() => {
-    chart = printed.Chart.found_in(run_command(slow_wheel).stdout)
-    expect chart.beside == ["worn out", "× 0.94%", "× 0.5%"]
-    expect chart.points().size == 3
-
-    for tried in slow_wheel_trials()[..3] {
-      :lasted(errors) = tried.outcome else panic("these rates fit in 3 bytes")
-      expect chart.points().any(cell => {
-        chart.stands_for(cell, tried.mean_erasures, errors.typical)
-          and chart.has_label(cell, "{tried.growth}%")
-          and chart.is_beside_curve(cell)
-      })
-    }
-  })
-}
-
-test "the labels of rates that are close together name their own points" with scenarios {
-  with_tool(() => {
-    chart = printed.Chart.found_in(run_command("-g 0.15 -g 0.14 -g 0.2").stdout)
-    columns = Map.of_pairs([("0.2%", 43), ("0.15%", 56), ("0.14%", 60)])
-    expect chart.points().map(cell => cell.column) == [43, 56, 60]
-    expect chart.has_word("0.2%")
-
-    for label in chart.labels() {
-      expect chart.point_named_by(label)?.column == columns.get(label.text)
-    }
-  })
 }
 
 // Whether a printed figure, such as "-2.50%", is this number, rounded to so many places.
@@ -160,205 +129,6 @@ test "advice with no margin ends with a caution" with scenarios {
     Best: 0.139% is the slowest growth that never wore out.
     Its tally is typically off by 2.55%, or 25.5 years of turning.
     Caution: it reached the last erasure, so another lifetime could wear out.
-
-    """
-}
-
-test "the star finds the best rate where no label has room" with scenarios {
-  expect output_of("-g 0.14 -g 0.141 -g 0.143 -g 0.145") == """
-    Wheel  30 turns a minute for 1,000 years: 15,778,800,000 turns
-    Flash  16 bytes and 100 erasures: enough to count to 12,220
-    Trial  1,000 lifetimes at each growth rate, from seed 108
-
-    Typical error     ● a growth rate, as measured     ★ the best     ⠤⠤ theory
-    20% ┤ ⢱                                                           ┃ worn out
-        │ ⠘⡄                                                          ┃
-        │  ⢳                                                          ┃
-        │  ⠈⣇                                                         ┃
-        │   ⠘⣆                                                        ┃
-    10% ┤    ⠈⢧⡀                                                      ┃
-        │      ⠙⣄                                                     ┃
-        │       ⠈⠑⢦⡀                                                  ┃
-        │          ⠉⠳⢤⡀                                               ┃
-        │             ⠈⠓⠦⢄⣀                                           ┃
-     5% ┤                 ⠈⠙⠒⠦⢤⣀⡀                                     ┃
-        │                       ⠉⠙⠒⠦⠤⣄⣀⡀                              ┃
-        │                              ⠉⠉⠓⠒⠲⠤⠤⣀⣀⣀                     ┃
-     3% ┤                                       ⠈⠉⠉⠓⠒⠒⠦⠤⠤⣄⣀⣀⣀         ┃
-        │                                                   ⠈⠉⠉⠉⠓⠒⠒●●★┃
-        │                                                             ┃
-     2% ┤                                                             ┃
-        └┬───────────┬───────────┬───────────┬───────────┬───────────┬┚
-         0          20          40          60          80          100 erasures
-
-    Growth      Mean      Most  Typical    Mean    Worst  Lifetimes
-      rate  erasures  erasures    error   error    error  worn out
-     0.14%      99.3       100    2.64%  +0.02%  +10.06%  none
-    0.141%      98.9        99    2.65%  +0.04%   +9.46%  none
-    0.143%      97.3        98    2.60%  +0.03%   +7.73%  none
-    0.145%      96.0        97    2.67%  +0.05%   -9.41%  none
-
-    Best: 0.14% is the slowest growth that never wore out.
-    Its tally is typically off by 2.64%, or 26.4 years of turning.
-    Caution: it reached the last erasure, so another lifetime could wear out.
-
-    """
-}
-
-test "the star shows where other rates share its cell" with scenarios {
-  expect output_of("-g 0.144 -g 0.143 -g 0.145") == """
-    Wheel  30 turns a minute for 1,000 years: 15,778,800,000 turns
-    Flash  16 bytes and 100 erasures: enough to count to 12,220
-    Trial  1,000 lifetimes at each growth rate, from seed 108
-
-    Typical error     ● a growth rate, as measured     ★ the best     ⠤⠤ theory
-    20% ┤ ⢱                                                           ┃ worn out
-        │ ⠘⡄                                                          ┃
-        │  ⢳                                                          ┃
-        │  ⠈⣇                                                         ┃
-        │   ⠘⣆                                                        ┃
-    10% ┤    ⠈⢧⡀                                                      ┃
-        │      ⠙⣄                                                     ┃
-        │       ⠈⠑⢦⡀                                                  ┃
-        │          ⠉⠳⢤⡀                                               ┃
-        │             ⠈⠓⠦⢄⣀                                           ┃
-     5% ┤                 ⠈⠙⠒⠦⢤⣀⡀                                     ┃
-        │                       ⠉⠙⠒⠦⠤⣄⣀⡀                              ┃
-        │                              ⠉⠉⠓⠒⠲⠤⠤⣀⣀⣀                     ┃
-     3% ┤                                       ⠈⠉⠉⠓⠒⠒⠦⠤⠤⣄⣀⣀⣀ 0.143%  ┃
-        │                                                   ⠈⠉⠉⠉⠓⠒⠒★⠦⠤┃
-        │                                                             ┃
-     2% ┤                                                             ┃
-        └┬───────────┬───────────┬───────────┬───────────┬───────────┬┚
-         0          20          40          60          80          100 erasures
-
-    Growth      Mean      Most  Typical    Mean   Worst  Lifetimes
-      rate  erasures  erasures    error   error   error  worn out
-    0.144%      97.0        97    2.65%  +0.05%  -9.13%  none
-    0.143%      97.3        98    2.60%  +0.03%  +7.73%  none
-    0.145%      96.0        97    2.67%  +0.05%  -9.41%  none
-
-    Best: 0.143% is the slowest growth that never wore out.
-    Its tally is typically off by 2.60%, or 26.0 years of turning.
-
-    """
-}
-
-test "the star has its own label, though a rate that shares its cell was named first"
-    with scenarios {
-  expect output_of("-g 5 -g 4") == """
-    Wheel  30 turns a minute for 1,000 years: 15,778,800,000 turns
-    Flash  16 bytes and 100 erasures: enough to count to 12,220
-    Trial  1,000 lifetimes at each growth rate, from seed 108
-
-    Typical error     ● a growth rate, as measured     ★ the best     ⠤⠤ theory
-    20% ┤ ⢱                                                           ┃ worn out
-        │ ⠘⡄                                                          ┃
-        │  ★ 4%                                                       ┃
-        │  ⠈⣇                                                         ┃
-        │   ⠘⣆                                                        ┃
-    10% ┤    ⠈⢧⡀                                                      ┃
-        │      ⠙⣄                                                     ┃
-        │       ⠈⠑⢦⡀                                                  ┃
-        │          ⠉⠳⢤⡀                                               ┃
-        │             ⠈⠓⠦⢄⣀                                           ┃
-     5% ┤                 ⠈⠙⠒⠦⢤⣀⡀                                     ┃
-        │                       ⠉⠙⠒⠦⠤⣄⣀⡀                              ┃
-        │                              ⠉⠉⠓⠒⠲⠤⠤⣀⣀⣀                     ┃
-     3% ┤                                       ⠈⠉⠉⠓⠒⠒⠦⠤⠤⣄⣀⣀⣀         ┃
-        │                                                   ⠈⠉⠉⠉⠓⠒⠒⠒⠦⠤┃
-        │                                                             ┃
-     2% ┤                                                             ┃
-        └┬───────────┬───────────┬───────────┬───────────┬───────────┬┚
-         0          20          40          60          80          100 erasures
-
-    Growth      Mean      Most  Typical    Mean    Worst  Lifetimes
-      rate  erasures  erasures    error   error    error  worn out
-        5%       3.0         3   15.63%  -0.32%  +63.82%  none
-        4%       4.0         4   14.14%  +0.42%  +56.12%  none
-
-    Best: 4% is the slowest growth that never wore out.
-    Its tally is typically off by 14.14%, or 141.4 years of turning.
-
-    """
-}
-
-test "a dot that rates share keeps the first one's label, and the star has the best one's"
-    with scenarios {
-  expect output_of("-g 5 -g 4 -g 1.2 -g 1.1") == """
-    Wheel  30 turns a minute for 1,000 years: 15,778,800,000 turns
-    Flash  16 bytes and 100 erasures: enough to count to 12,220
-    Trial  1,000 lifetimes at each growth rate, from seed 108
-
-    Typical error     ● a growth rate, as measured     ★ the best     ⠤⠤ theory
-    20% ┤ ⢱                                                           ┃ worn out
-        │ ⠘⡄                                                          ┃
-        │  ● 5%                                                       ┃
-        │  ⠈⣇                                                         ┃
-        │   ⠘⣆                                                        ┃
-    10% ┤    ⠈⢧⡀                                                      ┃
-        │      ⠙⣄                                                     ┃
-        │       ⠈★⢦⡀                                                  ┃
-        │     1.1% ⠉⠳⢤⡀                                               ┃
-        │             ⠈⠓⠦⢄⣀                                           ┃
-     5% ┤                 ⠈⠙⠒⠦⢤⣀⡀                                     ┃
-        │                       ⠉⠙⠒⠦⠤⣄⣀⡀                              ┃
-        │                              ⠉⠉⠓⠒⠲⠤⠤⣀⣀⣀                     ┃
-     3% ┤                                       ⠈⠉⠉⠓⠒⠒⠦⠤⠤⣄⣀⣀⣀         ┃
-        │                                                   ⠈⠉⠉⠉⠓⠒⠒⠒⠦⠤┃
-        │                                                             ┃
-     2% ┤                                                             ┃
-        └┬───────────┬───────────┬───────────┬───────────┬───────────┬┚
-         0          20          40          60          80          100 erasures
-
-    Growth      Mean      Most  Typical    Mean    Worst  Lifetimes
-      rate  erasures  erasures    error   error    error  worn out
-        5%       3.0         3   15.63%  -0.32%  +63.82%  none
-        4%       4.0         4   14.14%  +0.42%  +56.12%  none
-      1.2%      13.0        13    7.63%  +0.10%  +25.79%  none
-      1.1%      14.0        14    7.35%  -0.05%  +25.55%  none
-
-    Best: 1.1% is the slowest growth that never wore out.
-    Its tally is typically off by 7.35%, or 73.5 years of turning.
-
-    """
-}
-
-test "the star has one label, though its rate was named twice" with scenarios {
-  expect output_of("-g 0.144 -g 0.143 -g 0.143") == """
-    Wheel  30 turns a minute for 1,000 years: 15,778,800,000 turns
-    Flash  16 bytes and 100 erasures: enough to count to 12,220
-    Trial  1,000 lifetimes at each growth rate, from seed 108
-
-    Typical error     ● a growth rate, as measured     ★ the best     ⠤⠤ theory
-    20% ┤ ⢱                                                           ┃ worn out
-        │ ⠘⡄                                                          ┃
-        │  ⢳                                                          ┃
-        │  ⠈⣇                                                         ┃
-        │   ⠘⣆                                                        ┃
-    10% ┤    ⠈⢧⡀                                                      ┃
-        │      ⠙⣄                                                     ┃
-        │       ⠈⠑⢦⡀                                                  ┃
-        │          ⠉⠳⢤⡀                                               ┃
-        │             ⠈⠓⠦⢄⣀                                           ┃
-     5% ┤                 ⠈⠙⠒⠦⢤⣀⡀                                     ┃
-        │                       ⠉⠙⠒⠦⠤⣄⣀⡀                              ┃
-        │                              ⠉⠉⠓⠒⠲⠤⠤⣀⣀⣀                     ┃
-     3% ┤                                       ⠈⠉⠉⠓⠒⠒⠦⠤⠤⣄⣀⣀⣀ 0.143%  ┃
-        │                                                   ⠈⠉⠉⠉⠓⠒⠒★⠦⠤┃
-        │                                                             ┃
-     2% ┤                                                             ┃
-        └┬───────────┬───────────┬───────────┬───────────┬───────────┬┚
-         0          20          40          60          80          100 erasures
-
-    Growth      Mean      Most  Typical    Mean   Worst  Lifetimes
-      rate  erasures  erasures    error   error   error  worn out
-    0.144%      97.0        97    2.65%  +0.05%  -9.13%  none
-    0.143%      97.3        98    2.60%  +0.03%  +7.73%  none
-    0.143%      97.3        98    2.60%  +0.03%  +7.73%  none
-
-    Best: 0.143% is the slowest growth that never wore out.
-    Its tally is typically off by 2.60%, or 26.0 years of turning.
 
     """
 }
