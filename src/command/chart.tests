@@ -231,3 +231,96 @@ test "the star has one label, though its rate was named twice" with scenarios {
 
     """
 }
+
+test "worn-out rates that don't fit beside the chart are still in the table" with scenarios {
+  too_slow = List.filled_by(17, step => "-g {F64.from_decimal(120 + step, -3)}").join(" ")
+  expect output_of("{too_slow} -g 0.2 -n 10") == """
+    Wheel  30 turns a minute for 1,000 years: 15,778,800,000 turns
+    Flash  16 bytes and 100 erasures: enough to count to 12,220
+    Trial  10 lifetimes at each growth rate, from seed 108
+
+    Typical error     ● a growth rate, as measured     ★ the best     ⠤⠤ theory
+    20% ┤ ⢱                                                           ┃ worn out
+        │ ⠘⡄                                                          ┃ × 0.12%
+        │  ⢳                                                          ┃ × 0.121%
+        │  ⠈⣇                                                         ┃ × 0.122%
+        │   ⠘⣆                                                        ┃ × 0.123%
+    10% ┤    ⠈⢧⡀                                                      ┃ × 0.124%
+        │      ⠙⣄                                                     ┃ × 0.125%
+        │       ⠈⠑⢦⡀                                                  ┃ × 0.126%
+        │          ⠉⠳⢤⡀                                               ┃ × 0.127%
+        │             ⠈⠓⠦⢄⣀                                           ┃ × 0.128%
+     5% ┤                 ⠈⠙⠒⠦⢤⣀⡀                                     ┃ × 0.129%
+        │                       ⠉⠙⠒⠦⠤⣄⣀⡀                              ┃ × 0.13%
+        │                              ⠉⠉⠓⠒⠲⠤⠤⣀⣀⣀                     ┃ × 0.131%
+     3% ┤                                       ⠈⠉⠉⠓⠒⠒⠦⠤⠤⣄⣀⣀⣀         ┃ × 0.132%
+        │                                           ★ 0.2%  ⠈⠉⠉⠉⠓⠒⠒⠒⠦⠤┃ × 0.133%
+        │                                                             ┃ × 0.134%
+     2% ┤                                                             ┃ and 2 more
+        └┬───────────┬───────────┬───────────┬───────────┬───────────┬┚
+         0          20          40          60          80          100 erasures
+
+    Growth      Mean      Most  Typical    Mean   Worst  Lifetimes
+      rate  erasures  erasures    error   error   error  worn out
+     0.12%     100.0       100        -       -       -  10, from year 119
+    0.121%     100.0       100        -       -       -  10, from year 133
+    0.122%     100.0       100        -       -       -  10, from year 149
+    0.123%     100.0       100        -       -       -  10, from year 167
+    0.124%     100.0       100        -       -       -  10, from year 187
+    0.125%     100.0       100        -       -       -  10, from year 209
+    0.126%     100.0       100        -       -       -  10, from year 234
+    0.127%     100.0       100        -       -       -  10, from year 263
+    0.128%     100.0       100        -       -       -  10, from year 294
+    0.129%     100.0       100        -       -       -  10, from year 330
+     0.13%     100.0       100        -       -       -  10, from year 370
+    0.131%     100.0       100        -       -       -  10, from year 415
+    0.132%     100.0       100        -       -       -  10, from year 465
+    0.133%     100.0       100        -       -       -  10, from year 521
+    0.134%     100.0       100        -       -       -  10, from year 584
+    0.135%     100.0       100        -       -       -  10, from year 655
+    0.136%     100.0       100        -       -       -  10, from year 734
+      0.2%      71.0        71    2.73%  -0.80%  -6.06%  none
+
+    Best: 0.2% is the slowest growth that never wore out.
+    Its tally is typically off by 2.73%, or 27.3 years of turning.
+
+    """
+}
+
+test "errors that are far apart get an axis of whole decades" with scenarios {
+  expect output_of("-g 1000 -g 0.0005 -f 4096 -n 2") == """
+    Wheel  30 turns a minute for 1,000 years: 15,778,800,000 turns
+    Flash  4096 bytes and 100 erasures: enough to count to 3,308,860
+    Trial  2 lifetimes at each growth rate, from seed 108
+
+    Typical error     ● a growth rate, as measured     ★ the best     ⠤⠤ theory
+     100% ┤● 1000%                                                      ┃ worn out
+          │                                                             ┃
+          │                                                             ┃
+          │                                                             ┃
+      10% ┤                                                             ┃
+          │                                                             ┃
+          │                                                             ┃
+          │⢸⡀                                                           ┃
+       1% ┤ ⠳⣀                                                          ┃
+          │  ⠈⠓⠦⣄⣀⡀                                                     ┃
+          │       ⠉⠉⠓⠒⠲⠤⠤⠤⣄⣀⣀⣀⣀                                         ┃
+          │                   ⠈⠉⠉⠉⠉⠉⠙⠒⠒⠒⠒⠒⠒⠒⠲⠤⠤⠤⠤⠤⠤⠤⠤⠤⢤⣀⣀⣀⣀⣀⣀⣀⣀⣀⣀⣀⣀⣀    ┃
+     0.1% ┤                                         0.0005%        ⠈⠉⠉⠉⠉┃
+          │                                         ★                   ┃
+          │                                                             ┃
+          │                                                             ┃
+    0.01% ┤                                                             ┃
+          └┬───────────┬───────────┬───────────┬───────────┬───────────┬┚
+           0          20          40          60          80          100 erasures
+
+     Growth      Mean      Most  Typical    Mean    Worst  Lifetimes
+       rate  erasures  erasures    error   error    error  worn out
+      1000%       0.0         0   82.20%  -1.37%  -83.56%  none
+    0.0005%      68.0        68    0.07%  -0.05%   -0.10%  none
+
+    Best: 0.0005% is the slowest growth that never wore out.
+    Its tally is typically off by 0.07%, or 0.7 years of turning.
+
+    """
+}

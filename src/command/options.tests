@@ -29,6 +29,14 @@ test "a number that's out of range is refused" with scenarios {
   })
 }
 
+test "a refusal gives the long name of an option that was typed short" with scenarios {
+  with_tool(() => {
+    result = run_command("-f 4097")
+    expect result.exit_code == 2 and result.stdout == ""
+    expect result.stderr.contains("--flash")
+  })
+}
+
 test "growth above 1000 refuses the whole run, and the message gives the range" with scenarios {
   options = each("-g 1e9", "-g 1 -g 1000.5", "-g 1000.0000000000001 -g 1", "-g 1e308")
   with_tool(() => {

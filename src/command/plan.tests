@@ -368,3 +368,85 @@ test "a plan that lasts at every pace can still have no margin at the fastest" w
 
     """
 }
+
+test "a plan can last at just one turn a minute" with scenarios {
+  expect output_of("-w 5 -p 1 -n 100") == """
+    Wheel  1 turn a minute for 1,000 years: 525,960,000 turns
+    Flash  30 bytes and 100 erasures: enough to count to 23,532
+    Trial  100 lifetimes at each growth rate, from seed 108
+
+    Typical error     ● a growth rate, as measured     ★ the best     ⠤⠤ theory
+    10% ┤  ⢇                                                          ┃ worn out
+        │  ⠘⡄                                                         ┃
+        │   ⠹⡄                                                        ┃
+        │    ⠹⣄                                                       ┃
+        │     ⠘⢦⡀                                                     ┃
+     5% ┤       ⠙⢦⡀                                                   ┃
+        │         ⠉⠲⣄⡀                                                ┃
+        │            ⠉⠳⢤⣀                                             ┃
+     3% ┤               ⠈⠙⠒⠦⣄⣀                                        ┃
+        │                    ⠈⠉⠓⠲⠤⣄⣀                                  ┃
+        │                          ⠈⠉⠙⠒⠲⠤⢤⣀⣀                          ┃
+     2% ┤                                   ⠉⠉⠓⠒⠲⠤⠤⢤⣀⣀⣀               ┃
+        │                                             ⠈⠉⠉⠙⠒⠒⠒⠤⠤⠤⢤⣀⣀⣀⡀ ┃
+        │                                                          ★⠉⠉┃
+        │                                                    0.0555%  ┃
+        │                                                             ┃
+     1% ┤                                                             ┃
+        └┬───────────┬───────────┬───────────┬───────────┬───────────┬┚
+         0          20          40          60          80          100 erasures
+
+     Growth      Mean      Most  Typical    Mean   Worst  Lifetimes
+       rate  erasures  erasures    error   error   error  worn out
+    0.0555%      97.0        97    1.60%  +0.09%  +4.97%  none
+
+    Best: 0.0555% is the slowest growth that never wore out.
+    Its tally is typically off by 1.60%, or 16.0 years of turning.
+
+    Goal   within 5%, with a growth rate of 0.0555%
+    Needs  30 bytes
+    Score  100 of 100 lifetimes ended within 5%
+    Lasts  at up to 1 turn a minute, on 30 bytes
+
+    """
+}
+
+test "a goal can have an exponent" with scenarios {
+  expect output_of("-w 21e-1 -f 16 -n 10") == """
+    Wheel  30 turns a minute for 1,000 years: 15,778,800,000 turns
+    Flash  16 bytes and 100 erasures: enough to count to 12,220
+    Trial  10 lifetimes at each growth rate, from seed 108
+
+    Typical error     ● a growth rate, as measured     ★ the best     ⠤⠤ theory
+    20% ┤ ⢱                                                           ┃ worn out
+        │ ⠘⡄                                                          ┃ × 0.0098%
+        │  ⢳                                                          ┃
+        │  ⠈⣇                                                         ┃
+        │   ⠘⣆                                                        ┃
+    10% ┤    ⠈⢧⡀                                                      ┃
+        │      ⠙⣄                                                     ┃
+        │       ⠈⠑⢦⡀                                                  ┃
+        │          ⠉⠳⢤⡀                                               ┃
+        │             ⠈⠓⠦⢄⣀                                           ┃
+     5% ┤                 ⠈⠙⠒⠦⢤⣀⡀                                     ┃
+        │                       ⠉⠙⠒⠦⠤⣄⣀⡀                              ┃
+        │                              ⠉⠉⠓⠒⠲⠤⠤⣀⣀⣀                     ┃
+     3% ┤                                       ⠈⠉⠉⠓⠒⠒⠦⠤⠤⣄⣀⣀⣀         ┃
+        │                                                   ⠈⠉⠉⠉⠓⠒⠒⠒⠦⠤┃
+        │                                                             ┃
+     2% ┤                                                             ┃
+        └┬───────────┬───────────┬───────────┬───────────┬───────────┬┚
+         0          20          40          60          80          100 erasures
+
+     Growth      Mean      Most  Typical   Mean  Worst  Lifetimes
+       rate  erasures  erasures    error  error  error  worn out
+    0.0098%     100.0       100        -      -      -  10, from year 1
+
+    Every rate wore out. Try faster growth or more flash.
+
+    Goal   within 2.1%, with a growth rate of 0.0098%
+    Needs  183 bytes
+    Lasts  at no pace, on 16 bytes
+
+    """
+}

@@ -39,7 +39,7 @@ fn is_rounded(figure: Str, number: F64, places: Int) -> Bool {
     and (shown - number).abs() < 0.501 / 10.0.powi(places)
 }
 
-test "the printed table has those trials' figures, in the order given" with scenarios {
+test "the printed table has each trial's figures, in the order given" with scenarios {
   with_tool(() => {
     lines = run_command(slow_wheel).stdout.lines().map(line => line.words().map(word => "{word}"))
     heading = lines.find_where(words => words.first() == "Growth") else panic("there's no table")
@@ -175,6 +175,44 @@ test "when every rate wore out, there's no caution and no star in the plot" with
     0.139%     100.0       100        -      -      -  6, from year 989
 
     Every rate wore out. Try faster growth or more flash.
+
+    """
+}
+
+test "a rate of 0 counts exactly, and wears out in the first year" with scenarios {
+  expect output_of("-g 0 -g 100 -n 20") == """
+    Wheel  30 turns a minute for 1,000 years: 15,778,800,000 turns
+    Flash  16 bytes and 100 erasures: enough to count to 12,220
+    Trial  20 lifetimes at each growth rate, from seed 108
+
+    Typical error     ● a growth rate, as measured     ★ the best     ⠤⠤ theory
+    100% ┤                                                             ┃ worn out
+         │100%                                                         ┃ × 0%
+         │★                                                            ┃
+     50% ┤⠠                                                            ┃
+         │⠸                                                            ┃
+     30% ┤⠸⡀                                                           ┃
+         │ ⣇                                                           ┃
+     20% ┤ ⠸⡄                                                          ┃
+         │  ⠱⡄                                                         ┃
+     10% ┤   ⠙⢦⡀                                                       ┃
+         │     ⠙⠲⣄⡀                                                    ┃
+         │        ⠉⠓⠦⢤⣀                                                ┃
+      5% ┤             ⠉⠙⠒⠦⠤⣄⣀⡀                                        ┃
+         │                    ⠈⠉⠉⠒⠒⠲⠤⠤⢤⣀⣀⣀⡀                            ┃
+      3% ┤                                ⠉⠉⠉⠉⠓⠒⠒⠒⠲⠤⠤⠤⠤⢤⣀⣀⣀⣀⣀⡀         ┃
+         │                                                   ⠉⠉⠉⠉⠉⠉⠓⠒⠒⠒┃
+      2% ┤                                                             ┃
+         └┬───────────┬───────────┬───────────┬───────────┬───────────┬┚
+          0          20          40          60          80          100 erasures
+
+    Growth      Mean      Most  Typical    Mean     Worst  Lifetimes
+      rate  erasures  erasures    error   error     error  worn out
+        0%     100.0       100        -       -         -  20, from year 1
+      100%       0.0         0   55.19%  +0.71%  +117.76%  none
+
+    Best: 100% is the slowest growth that never wore out.
+    Its tally is typically off by 55.19%, or 551.9 years of turning.
 
     """
 }

@@ -507,3 +507,51 @@ test "when every rate wore out, there's no shift" with scenarios {
 
     """
 }
+
+test "the least flash has a shift at the fastest pace, with the largest seed" with scenarios {
+  expect output_of("-f 2 -p 17000000 -n 50 -s 18446744073709551615 --shift") == """
+    Wheel  17,000,000 turns a minute for 1,000 years: 8,941,320,000,000,000 turns
+    Flash  2 bytes and 100 erasures: enough to count to 908
+    Trial  50 lifetimes at each growth rate, from seed 18446744073709551615
+
+    Typical error     ● a growth rate, as measured     ★ the best     ⠤⠤ theory
+    200% ┤ ● 760%                                                      ┃ worn out
+         │ ⢰                                                           ┃ × 3.75%
+         │ ⢸                                                           ┃ × 3.4%
+         │  ⡇                                                          ┃
+    100% ┤  ⢹                                                          ┃
+         │  ⠈⢧                                                         ┃
+         │   ⠘⢆                                                        ┃
+     50% ┤   ●⠈⢣⡀     21%                                              ┃
+         │130%  ●⢦⣀   ●                                                ┃
+         │    49% ⠈⠳⢤⣀                                                 ┃
+     30% ┤           ⠈⠙⠲⢤⣀⡀                                            ┃
+         │                ⠉⠙⠒⠦⢤⣀⣀                                      ┃
+     20% ┤                    ● ⠈⠉⠙⠒⠲⠤⠤⣄⣀⣀                      3.88%  ┃
+         │                  12%           ⠉⠉⠙⠒⠒⠒⠦⠤⠤⢤⣀⣀⣀⡀            ★  ┃
+         │                                 ● 7.1%      ●⠉⠉⠉⠙⠒⠒⠒⠒⠦⠤⠤⠤⠤⣄⣀┃
+         │                                          5.1%               ┃
+     10% ┤                                                             ┃
+         └┬───────────┬───────────┬───────────┬───────────┬───────────┬┚
+          0          20          40          60          80          100 erasures
+
+    Growth      Mean      Most  Typical    Mean     Worst  Lifetimes
+      rate  erasures  erasures    error   error     error  worn out
+      760%       1.6         2  188.87%  +9.16%  +738.02%  none
+      130%       4.4         5   52.55%  -3.93%   -69.17%  none
+       49%       9.7        10   43.96%  -2.69%  +191.56%  none
+       21%      20.0        20   42.77%  +1.96%   +95.00%  none
+       12%      33.4        34   20.49%  -4.34%   -51.52%  none
+      7.1%      54.8        55   15.29%  -2.16%   -45.72%  none
+      5.1%      74.8        75   13.99%  -4.43%   -31.38%  none
+     3.88%      97.2        98   17.06%  -0.26%   +43.44%  none
+     3.75%     100.0       100        -       -         -  27, from year 695
+      3.4%     100.0       100        -       -         -  50, from year 36
+
+    Best: 3.88% is the slowest growth that never wore out.
+    Its tally is typically off by 17.06%, or 170.6 years of turning.
+
+    Shift  4: use a growth rate of 1/16, typically off by 24.77%
+
+    """
+}
