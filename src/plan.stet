@@ -78,7 +78,7 @@ fn least_flash(setup: Setup, growth: UsableGrowth) -> FlashSize? {
     has_margin_on(size, setup, growth) == (result is some(needed) and size >= needed)
   }
 
-  highest = trial.highest_value(Setup { ..setup, flash_size: flash.max_size }, growth)
+  highest = trial.highest_reached(Setup { ..setup, flash_size: flash.max_size }, growth)
   for size in 2..=flash.max_size {
     if highest < tally.last_erasure_at(size) { return size }
   }

@@ -12,7 +12,7 @@ import ./flash { Flash, FlashSize, blank }
 
 pub fn steps_per_lap(size: FlashSize) -> Size { 8 * (size - 1) + 1 }
 
-// The number at which a tally on this much flash wears out.
+// The highest number that this much flash can store. Adding one more wears the tally out.
 pub fn highest_value(size: FlashSize) -> Size { (flash.max_erasures + 1) * steps_per_lap(size) - 1 }
 
 // The number at which a tally on this much flash is erased for the last time.

@@ -40,13 +40,14 @@ pub data Trial {
   outcome: Outcome,
 }
 
-// A rate that did has no margin, so any advice that rests on this trial comes with a caution.
+// Whether any lifetime used its hundredth erasure. If so, the rate has no margin, and any advice
+// that rests on this trial comes with a caution.
 pub fn Trial.reached_last_erasure(self) -> Bool { @most_erasures == flash.max_erasures }
 
 type Totals {
   erasures: Int = 0,
   most_erasures: Erasures = 0,
-  highest_value: Int = 0,
+  highest_reached: Int = 0,
   errors: F64 = 0.0,
   squared_errors: F64 = 0.0,
   worst_error: F64 = 0.0,
@@ -59,7 +60,7 @@ fn Totals.of(life: Lifetime, growth: UsableGrowth, setup: Setup) -> Totals {
   Totals {
     erasures: life.erasures,
     most_erasures: life.erasures,
-    highest_value: life.value,
+    highest_reached: life.value,
     errors: error,
     squared_errors: error * error,
     worst_error: error,
@@ -70,11 +71,11 @@ fn Totals.of(life: Lifetime, growth: UsableGrowth, setup: Setup) -> Totals {
 
 fn Totals.add(edit self, other: Totals) {
   claim @most_erasures == max(old @most_erasures, other.most_erasures)
-  claim @highest_value == max(old @highest_value, other.highest_value)
+  claim @highest_reached == max(old @highest_reached, other.highest_reached)
 
   @erasures += other.erasures
   @most_erasures = max(@most_erasures, other.most_erasures)
-  @highest_value = max(@highest_value, other.highest_value)
+  @highest_reached = max(@highest_reached, other.highest_reached)
   @errors += other.errors
   @squared_errors += other.squared_errors
   if other.worst_error.abs() > @worst_error.abs() { @worst_error = other.worst_error }
@@ -147,7 +148,7 @@ spec fn value_in(setup: Setup, waits: Waits, index: Int) -> Int {
 }
 
 // Whether this is the highest value of any lifetime in `first..end`, or 0 if there are none.
-spec fn is_highest_value_of(
+spec fn is_highest_reached_of(
   highest: Int,
   setup: Setup,
   waits: Waits,
@@ -184,14 +185,14 @@ fn run_batch(setup: Setup, growth: UsableGrowth, waits: Waits, first: Int, end: 
 
   claim are_losses_of(result.losses, setup, waits, first, end)
   claim is_most_erasures_of(result.most_erasures, setup, waits, first, end)
-  claim is_highest_value_of(result.highest_value, setup, waits, first, end)
+  claim is_highest_reached_of(result.highest_reached, setup, waits, first, end)
   claim all_follow_their_waits(setup, waits, first, end)
 
   var totals = Totals {}
   for index in first..end {
     invariant are_losses_of(totals.losses, setup, waits, first, index)
     invariant is_most_erasures_of(totals.most_erasures, setup, waits, first, index)
-    invariant is_highest_value_of(totals.highest_value, setup, waits, first, index)
+    invariant is_highest_reached_of(totals.highest_reached, setup, waits, first, index)
     invariant all_follow_their_waits(setup, waits, first, index)
 
     life = nth_lifetime(setup, waits, index)
@@ -206,7 +207,7 @@ fn run_batch(setup: Setup, growth: UsableGrowth, waits: Waits, first: Int, end: 
 fn run_batches(setup: Setup, growth: UsableGrowth, waits: Waits) -> Totals {
   claim are_losses_of(result.losses, setup, waits, 0, setup.lifetimes)
   claim is_most_erasures_of(result.most_erasures, setup, waits, 0, setup.lifetimes)
-  claim is_highest_value_of(result.highest_value, setup, waits, 0, setup.lifetimes)
+  claim is_highest_reached_of(result.highest_reached, setup, waits, 0, setup.lifetimes)
   claim all_follow_their_waits(setup, waits, 0, setup.lifetimes)
 
   batches = parallel.filled_by(batch_count, batch => {
@@ -224,8 +225,8 @@ fn run_batches(setup: Setup, growth: UsableGrowth, waits: Waits) -> Totals {
       0,
       batch_start(setup.lifetimes, batch),
     )
-    invariant is_highest_value_of(
-      totals.highest_value,
+    invariant is_highest_reached_of(
+      totals.highest_reached,
       setup,
       waits,
       0,
@@ -316,12 +317,12 @@ pub fn run(setup: Setup, growth: UsableGrowth) -> Trial {
 }
 
 // The highest value that any of the setup's lifetimes leaves on its flash, at this growth rate.
-pub fn highest_value(setup: Setup, growth: UsableGrowth) -> Int {
+pub fn highest_reached(setup: Setup, growth: UsableGrowth) -> Int {
   claim every value in 1..=tally.highest_value(setup.flash_size) {
     (result >= value) == any_reaches(value, setup.turns, growth, setup.seed, setup.lifetimes)
   }
 
-  run_batches(setup, growth, waits_for(setup, growth)).highest_value
+  run_batches(setup, growth, waits_for(setup, growth)).highest_reached
 }
 
 // The position of the slowest growth that never wore out. Slower growth is always more accurate on

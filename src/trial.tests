@@ -21,7 +21,7 @@ test "a trial sums up its lifetimes, taken one at a time" (seed: u64, extra_life
   count = F64(lives.size)
   expect trial.mean_erasures == lives.sum(life => F64(life.erasures)) / count
   expect trial.most_erasures == lives.map(life => life.erasures).max()
-  expect highest_value(setup, growth) == lives.map(life => life.value).max()
+  expect highest_reached(setup, growth) == lives.map(life => life.value).max()
 
   worn_turns = lives.filter_map(life => life.worn_out_at)
   if worn_turns.min() is some(earliest_turn) {
