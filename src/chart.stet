@@ -3,6 +3,7 @@
 import ./canvas { Canvas, dots_across, dots_down }
 import ./flash { max_erasures }
 import ./morris
+import ./ranking
 import ./tally
 import ./trial { Setup, Trial }
 
@@ -53,7 +54,7 @@ fn column_of(erasures: F64) -> Int {
 }
 
 pub fn render(setup: Setup, trials: [Trial]) -> Text {
-  best = trial.best(trials)
+  best = ranking.best(trials)
   var points = List<Point>(), worn_out = List<Text>()
   for at, tried in trials {
     label = "{tried.growth}%"

@@ -4,6 +4,7 @@ import ./flash { FlashSize }
 import ./goal { Goal }
 import ./ladder
 import ./plan { Plan }
+import ./ranking
 import ./report
 import ./shift
 import ./trial { LifetimeCount, Setup, Trial, UsableGrowth }
@@ -91,7 +92,7 @@ fn main() -> u8 uses settings, Console, Exit.quit, Log, Stdout {
 
   // The rate that's advised is the slowest of which no lifetime wore out.
   claim before report.render(_, setup, trials) {
-    match trial.best(trials) {
+    match ranking.best(trials) {
       some(at) => trial.always_lasts(setup, trials[at].growth) and every other in trials {
         if other.growth < trials[at].growth { not trial.always_lasts(setup, other.growth) }
       }
@@ -102,7 +103,7 @@ fn main() -> u8 uses settings, Console, Exit.quit, Log, Stdout {
   // It ends with the caution exactly when a lifetime of that rate reached its hundredth erasure.
   claim every report.render(_, setup, trials) returned rendered {
     rendered.ends_with(report.caution)
-      == (trial.best(trials) is some(at) and trial.reaches_last_erasure(setup, trials[at].growth))
+      == (ranking.best(trials) is some(at) and trial.reaches_last_erasure(setup, trials[at].growth))
   }
 
   // The plan is for the report's turns, lifetimes and seed.

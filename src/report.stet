@@ -4,6 +4,7 @@ import ./chart
 import ./flash
 import ./morris { Growth }
 import ./plan { Plan }
+import ./ranking
 import ./shift { Recommendation }
 import ./tally
 import ./trial { Setup, Trial }
@@ -60,15 +61,15 @@ fn results(pace: Pace, trials: [Trial]) -> Text {
 }
 
 fn verdict(trials: [Trial]) -> Text {
-  claim match trial.best(trials) {
+  claim match ranking.best(trials) {
     some(at) => result.starts_with(advice(trials[at].growth))
     none => result == no_advice
   }
 
   claim result.ends_with(caution)
-    == (trial.best(trials) is some(at) and trials[at].most_erasures == 100)
+    == (ranking.best(trials) is some(at) and trials[at].most_erasures == 100)
 
-  at = trial.best(trials) else return no_advice
+  at = ranking.best(trials) else return no_advice
   :lasted(errors) = trials[at].outcome else panic("the best rate is one that lasted")
   years_off = (errors.typical * F64(wheel.years)).to_fixed(1)
   text = advice(trials[at].growth)

@@ -1,4 +1,5 @@
 // Growth rates that firmware can work with by a bit shift: 1/1, 1/2, 1/4 and so on.
+import ./ranking
 import ./trial { Setup, Trial, UsableGrowth }
 
 pub type Shift = Int where it >= 0
@@ -47,7 +48,7 @@ pub fn recommend(setup: Setup, trials: [Trial]) -> Recommendation? {
   }
 
   // The nearest shift, and each faster one, is passed over only if it wears out.
-  claim match trial.best(trials) {
+  claim match ranking.best(trials) {
     some(at) => (if result is some(chosen) { chosen.shift <= nearest(trials[at].growth) })
       and every shift in 0..=nearest(trials[at].growth) {
         if trial.always_lasts(setup, growth_of(shift)) {
@@ -58,7 +59,7 @@ pub fn recommend(setup: Setup, trials: [Trial]) -> Recommendation? {
   }
 
   // The best rate lasted, so it's above 0: no flash can count a millennium exactly.
-  best = trials[try trial.best(trials)]
+  best = trials[try ranking.best(trials)]
   for shift in reverse 0..=nearest(best.growth) {
     tried = trial.run(setup, growth_of(shift))
     if tried.outcome is :lasted(errors) {

@@ -86,10 +86,3 @@ test "a seed repeats its results, and another seed doesn't" {
   expect run(millennium, 5.0) == run(millennium, 5.0)
   expect run(millennium, 5.0) != run(Setup { ..millennium, seed: 2 }, 5.0)
 }
-
-test "the best rate is the slowest that lasted, in any order" {
-  setup = Setup { ..millennium, lifetimes: 3 }
-  expect best([1.0, 0.01, 0.5, 0.5, 2.0].map(growth => run(setup, growth))) == 2
-  expect best([run(setup, 0.01)]) is none
-  expect best([]) is none
-}
