@@ -1,11 +1,12 @@
 // Charts error against erasures. The right edge is the flash's limit, and the rates that wore out
 // are listed beyond it.
 import ./canvas { Canvas, dots_across, dots_down }
+import ./experiment { Setup }
 import ./flash { max_erasures }
 import ./morris
 import ./ranking
 import ./tally
-import ./trial { Setup, Trial }
+import ./trial { Trial }
 
 const last_column = 60
 const last_row = 16

@@ -1,9 +1,9 @@
 // Chooses the growth rates to try when the user names none, to suit the flash and the pace.
+import ./experiment { UsableGrowth }
 import ./flash { FlashSize }
 import ./lifetime { Turns }
 import ./morris { Growth }
 import ./tally
-import ./trial { UsableGrowth }
 
 // A rate that's expected to use up this `percent` of the flash's life, rounded to so many digits.
 data Rung { percent: Int, digits: Int }

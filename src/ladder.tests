@@ -1,4 +1,5 @@
-import ./trial { Setup }
+import ./experiment { Setup }
+import ./trial
 import ./wheel
 
 test "rounding keeps the leading digits" {

@@ -1,5 +1,6 @@
 import cli
 import io
+import ./experiment { LifetimeCount, Setup, UsableGrowth }
 import ./flash { FlashSize }
 import ./goal { Goal }
 import ./ladder
@@ -7,7 +8,7 @@ import ./plan { Plan }
 import ./ranking
 import ./report
 import ./shift
-import ./trial { LifetimeCount, Setup, Trial, UsableGrowth }
+import ./trial { Trial }
 import ./wheel { Pace }
 
 // Counts a thousand years of prayer wheel turns with Morris counters, on flash that survives a

@@ -2,10 +2,11 @@
 //
 // A lifetime draws the same waits on any flash and at any pace, which only decide where it stops.
 // So one trial at the limit answers for every size or pace below it, and there's no need to search.
+import ./experiment { Setup, UsableGrowth }
 import ./flash { FlashSize }
 import ./goal { Goal, growth_for }
 import ./tally
-import ./trial { Setup, Trial, UsableGrowth }
+import ./trial { Trial }
 import ./wheel { Pace }
 
 pub data Plan {

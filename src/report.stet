@@ -1,13 +1,14 @@
 // Puts the trials' results into words, a chart and a table.
 import unicode
 import ./chart
+import ./experiment { Setup }
 import ./flash
 import ./morris { Growth }
 import ./plan { Plan }
 import ./ranking
 import ./shift { Recommendation }
 import ./tally
-import ./trial { Setup, Trial }
+import ./trial { Trial }
 import ./wheel { Pace }
 
 pub fn render(pace: Pace, setup: Setup, trials: [Trial]) -> Text {

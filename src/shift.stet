@@ -1,6 +1,7 @@
 // Growth rates that firmware can work with by a bit shift: 1/1, 1/2, 1/4 and so on.
+import ./experiment { Setup, UsableGrowth }
 import ./ranking
-import ./trial { Setup, Trial, UsableGrowth }
+import ./trial { Trial }
 
 pub type Shift = Int where it >= 0
 

@@ -1,26 +1,12 @@
 // Tries one growth rate over many lifetimes, and sums up how it did.
 import parallel
 import random
-import ./flash { Erasures, FlashSize }
-import ./goal { Goal, is_met }
+import ./experiment { LifetimeCount, Setup, UsableGrowth }
+import ./flash { Erasures }
+import ./goal { is_met }
 import ./lifetime { Lifetime, Turns }
 import ./morris { Waits }
 import ./tally
-
-// A rate that may be tried and reported. With faster growth, the average rests on overcounts too
-// rare for a trial to meet. Theory's curve does go beyond this, so `morris.Growth` has no limit.
-pub type UsableGrowth = F64 where 0.0 <= it <= 1000.0, "must be from 0 to 1000"
-
-pub type LifetimeCount = Int where it >= 1, "must be 1 or more"
-
-// What the trials of all the growth rates have in common.
-pub data Setup {
-  turns: Turns,
-  flash_size: FlashSize,
-  lifetimes: LifetimeCount,
-  seed: u64,
-  goal: Goal? = none,
-}
 
 // The errors of the final estimates, as fractions of the true count. `typical` is their root mean
 // square, `bias` is their mean, and `worst` is the one that's furthest from zero. `within_goal`
