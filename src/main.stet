@@ -1,5 +1,6 @@
 import cli
 import io
+import ./cohort
 import ./experiment { LifetimeCount, Setup, UsableGrowth }
 import ./flash { FlashSize }
 import ./goal { Goal }
@@ -94,17 +95,18 @@ fn main() -> u8 uses settings, Console, Exit.quit, Log, Stdout {
   // The rate that's advised is the slowest of which no lifetime wore out.
   claim before report.render(_, setup, trials) {
     match ranking.best(trials) {
-      some(at) => trial.always_lasts(setup, trials[at].growth) and every other in trials {
-        if other.growth < trials[at].growth { not trial.always_lasts(setup, other.growth) }
+      some(at) => cohort.always_lasts(setup, trials[at].growth) and every other in trials {
+        if other.growth < trials[at].growth { not cohort.always_lasts(setup, other.growth) }
       }
-      none => every tried in trials { not trial.always_lasts(setup, tried.growth) }
+      none => every tried in trials { not cohort.always_lasts(setup, tried.growth) }
     }
   }
 
   // It ends with the caution exactly when a lifetime of that rate reached its hundredth erasure.
   claim every report.render(_, setup, trials) returned rendered {
     rendered.ends_with(report.caution)
-      == (ranking.best(trials) is some(at) and trial.reaches_last_erasure(setup, trials[at].growth))
+      == (ranking.best(trials) is some(at)
+        and cohort.reaches_last_erasure(setup, trials[at].growth))
   }
 
   // The plan is for the report's turns, lifetimes and seed.
@@ -122,7 +124,7 @@ fn main() -> u8 uses settings, Console, Exit.quit, Log, Stdout {
       and identical(trials, [tried])
       and identical(tried.growth, chosen.growth)
       and setup.flash_size == chosen.flash_used
-      and (tried.outcome is :lasted(_)) == trial.always_lasts(setup, chosen.growth)
+      and (tried.outcome is :lasted(_)) == cohort.always_lasts(setup, chosen.growth)
   }
 
   // A caution follows the plan exactly when a lifetime at its pace reaches its hundredth erasure.
@@ -130,7 +132,7 @@ fn main() -> u8 uses settings, Console, Exit.quit, Log, Stdout {
     every report.render_plan(chosen, setup, _) returned lines {
       lines.ends_with(report.pace_caution)
         == (chosen.fastest_pace is some(pace)
-          and trial.reaches_last_erasure(
+          and cohort.reaches_last_erasure(
             plan.at_pace(pace, chosen.flash_used, setup),
             chosen.growth,
           ))
@@ -142,7 +144,7 @@ fn main() -> u8 uses settings, Console, Exit.quit, Log, Stdout {
     last report.render(_, setup, trials) returned _
       and identical(recommended, shift.recommend(setup, trials))
       and if recommended is some(chosen) {
-        trial.always_lasts(setup, shift.growth_of(chosen.shift))
+        cohort.always_lasts(setup, shift.growth_of(chosen.shift))
           and shift.is_error_of(chosen, setup)
       }
   }
@@ -153,7 +155,7 @@ fn main() -> u8 uses settings, Console, Exit.quit, Log, Stdout {
       last report.render(_, setup, _) returned _
         and lines.ends_with(report.caution)
           == (recommended is some(chosen)
-            and trial.reaches_last_erasure(setup, shift.growth_of(chosen.shift)))
+            and cohort.reaches_last_erasure(setup, shift.growth_of(chosen.shift)))
     }
   }
 

@@ -2,6 +2,7 @@
 //
 // A lifetime draws the same waits on any flash and at any pace, which only decide where it stops.
 // So one trial at the limit answers for every size or pace below it, and there's no need to search.
+import ./cohort
 import ./experiment { Setup, UsableGrowth }
 import ./flash { FlashSize }
 import ./goal { Goal, growth_for }
@@ -41,7 +42,7 @@ pub fn Plan.new(goal: Goal, setup: Setup, flash_given: FlashSize?) -> Plan {
 
   claim result.pace_reached_last_erasure
     == (result.fastest_pace is some(pace)
-      and trial.reaches_last_erasure(at_pace(pace, result.flash_used, setup), result.growth))
+      and cohort.reaches_last_erasure(at_pace(pace, result.flash_used, setup), result.growth))
 
   growth = growth_for(goal)
   flash_needed = least_flash(setup, growth)
@@ -54,7 +55,7 @@ pub fn Plan.new(goal: Goal, setup: Setup, flash_given: FlashSize?) -> Plan {
 }
 
 spec fn has_margin_on(size: FlashSize, setup: Setup, growth: UsableGrowth) -> Bool {
-  not trial.any_reaches(
+  not cohort.any_reaches(
     tally.last_erasure_at(size),
     setup.turns,
     growth,
@@ -64,7 +65,7 @@ spec fn has_margin_on(size: FlashSize, setup: Setup, growth: UsableGrowth) -> Bo
 }
 
 spec fn lasts_at_pace(pace: Pace, setup: Setup, growth: UsableGrowth) -> Bool {
-  not trial.any_reaches(
+  not cohort.any_reaches(
     tally.highest_value(setup.flash_size) + 1,
     wheel.lifetime_turns(pace),
     growth,

@@ -1,4 +1,5 @@
 // Growth rates that firmware can work with by a bit shift: 1/1, 1/2, 1/4 and so on.
+import ./cohort
 import ./experiment { Setup, UsableGrowth }
 import ./ranking
 import ./trial { Trial }
@@ -41,18 +42,18 @@ pub spec fn is_error_of(chosen: Recommendation, setup: Setup) -> Bool {
 pub fn recommend(setup: Setup, trials: [Trial]) -> Recommendation? {
   // No lifetime wears out at the rate that's advised, and its error is an ordinary trial's.
   claim if result is some(chosen) {
-    trial.always_lasts(setup, growth_of(chosen.shift)) and is_error_of(chosen, setup)
+    cohort.always_lasts(setup, growth_of(chosen.shift)) and is_error_of(chosen, setup)
   }
 
   claim if result is some(chosen) {
-    chosen.reached_last_erasure == trial.reaches_last_erasure(setup, growth_of(chosen.shift))
+    chosen.reached_last_erasure == cohort.reaches_last_erasure(setup, growth_of(chosen.shift))
   }
 
   // The nearest shift, and each faster one, is passed over only if it wears out.
   claim match ranking.best(trials) {
     some(at) => (if result is some(chosen) { chosen.shift <= nearest(trials[at].growth) })
       and every shift in 0..=nearest(trials[at].growth) {
-        if trial.always_lasts(setup, growth_of(shift)) {
+        if cohort.always_lasts(setup, growth_of(shift)) {
           result is some(chosen) and chosen.shift >= shift
         }
       }

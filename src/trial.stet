@@ -1,6 +1,6 @@
 // Tries one growth rate over many lifetimes, and sums up how it did.
 import parallel
-import random
+import ./cohort { erasures_in, value_in, worn_out_at }
 import ./experiment { LifetimeCount, Setup, UsableGrowth }
 import ./flash { Erasures }
 import ./goal { is_met }
@@ -77,34 +77,6 @@ fn Totals.add(edit self, other: Totals) {
   }
 }
 
-// Each lifetime has its own stream of random numbers, so a rate's result doesn't depend on which
-// other rates are tried.
-fn nth_lifetime(setup: Setup, waits: Waits, index: Int) -> Lifetime {
-  // The claims below go by this function, so it has to pass on a real lifetime, untouched.
-  claim lifetime.live.calls.size == 1
-  claim every lifetime.live(turns, flash_size, used, _) returned life {
-    turns == setup.turns
-      and flash_size == setup.flash_size
-      and identical(used, waits)
-      and life == result
-  }
-
-  claim lifetime.follows_its_waits(
-    result,
-    setup.turns,
-    setup.flash_size,
-    waits.growth,
-    random.stream(setup.seed, index),
-  )
-
-  var rng = random.stream(setup.seed, index)
-  lifetime.live(setup.turns, setup.flash_size, waits, edit rng)
-}
-
-spec fn worn_out_at(setup: Setup, waits: Waits, index: Int) -> Turns? {
-  nth_lifetime(setup, waits, index).worn_out_at
-}
-
 // Whether these are the losses of the lifetimes in `first..end`: none if they all last, or else how
 // many wear out, and the earliest turn on which one does.
 spec fn are_losses_of(losses: Losses?, setup: Setup, waits: Waits, first: Int, end: Int) -> Bool {
@@ -119,18 +91,10 @@ spec fn are_losses_of(losses: Losses?, setup: Setup, waits: Waits, first: Int, e
   }
 }
 
-spec fn erasures_in(setup: Setup, waits: Waits, index: Int) -> Erasures {
-  nth_lifetime(setup, waits, index).erasures
-}
-
 // Whether this is the most erasures of any lifetime in `first..end`, or 0 if there are none.
 spec fn is_most_erasures_of(most: Int, setup: Setup, waits: Waits, first: Int, end: Int) -> Bool {
   (most == 0 or any index in first..end { erasures_in(setup, waits, index) == most })
     and every index in first..end { erasures_in(setup, waits, index) <= most }
-}
-
-spec fn value_in(setup: Setup, waits: Waits, index: Int) -> Int {
-  nth_lifetime(setup, waits, index).value
 }
 
 // Whether this is the highest value of any lifetime in `first..end`, or 0 if there are none.
@@ -144,18 +108,6 @@ spec fn is_highest_reached_of(
   (highest == 0 or any index in first..end { value_in(setup, waits, index) == highest })
     and highest >= 0
     and every index in first..end { value_in(setup, waits, index) <= highest }
-}
-
-spec fn all_follow_their_waits(setup: Setup, waits: Waits, first: Int, end: Int) -> Bool {
-  every index in first..end {
-    lifetime.follows_its_waits(
-      nth_lifetime(setup, waits, index),
-      setup.turns,
-      setup.flash_size,
-      waits.growth,
-      random.stream(setup.seed, index),
-    )
-  }
 }
 
 // This is fixed, so that the sums of floats don't depend on how many cores there are.
@@ -172,16 +124,16 @@ fn run_batch(setup: Setup, growth: UsableGrowth, waits: Waits, first: Int, end: 
   claim are_losses_of(result.losses, setup, waits, first, end)
   claim is_most_erasures_of(result.most_erasures, setup, waits, first, end)
   claim is_highest_reached_of(result.highest_reached, setup, waits, first, end)
-  claim all_follow_their_waits(setup, waits, first, end)
+  claim cohort.all_follow_their_waits(setup, waits, first, end)
 
   var totals = Totals {}
   for index in first..end {
     invariant are_losses_of(totals.losses, setup, waits, first, index)
     invariant is_most_erasures_of(totals.most_erasures, setup, waits, first, index)
     invariant is_highest_reached_of(totals.highest_reached, setup, waits, first, index)
-    invariant all_follow_their_waits(setup, waits, first, index)
+    invariant cohort.all_follow_their_waits(setup, waits, first, index)
 
-    life = nth_lifetime(setup, waits, index)
+    life = cohort.nth_lifetime(setup, waits, index)
     prove life.erasures == erasures_in(setup, waits, index)
       and life.value == value_in(setup, waits, index)
     totals.add(Totals.of(life, growth, setup))
@@ -194,7 +146,7 @@ fn run_batches(setup: Setup, growth: UsableGrowth, waits: Waits) -> Totals {
   claim are_losses_of(result.losses, setup, waits, 0, setup.lifetimes)
   claim is_most_erasures_of(result.most_erasures, setup, waits, 0, setup.lifetimes)
   claim is_highest_reached_of(result.highest_reached, setup, waits, 0, setup.lifetimes)
-  claim all_follow_their_waits(setup, waits, 0, setup.lifetimes)
+  claim cohort.all_follow_their_waits(setup, waits, 0, setup.lifetimes)
 
   batches = parallel.filled_by(batch_count, batch => {
     first = batch_start(setup.lifetimes, batch)
@@ -218,7 +170,7 @@ fn run_batches(setup: Setup, growth: UsableGrowth, waits: Waits) -> Totals {
       0,
       batch_start(setup.lifetimes, batch),
     )
-    invariant all_follow_their_waits(setup, waits, 0, batch_start(setup.lifetimes, batch))
+    invariant cohort.all_follow_their_waits(setup, waits, 0, batch_start(setup.lifetimes, batch))
 
     totals.add(more)
   }
@@ -226,53 +178,19 @@ fn run_batches(setup: Setup, growth: UsableGrowth, waits: Waits) -> Totals {
   totals
 }
 
-fn waits_for(setup: Setup, growth: UsableGrowth) -> Waits {
-  // The claims go by this function too, so its waits have to be this rate's.
-  claim last Waits.new(rate, _) returned made
-    and identical(rate, growth)
-    and identical(made, result)
-  claim identical(result.growth, growth)
-
-  Waits.new(growth, tally.highest_value(setup.flash_size))
-}
-
-// Whether every one of the setup's lifetimes lasts, at this growth rate.
-pub spec fn always_lasts(setup: Setup, growth: UsableGrowth) -> Bool {
-  every index in 0..setup.lifetimes { worn_out_at(setup, waits_for(setup, growth), index) is none }
-}
-
-// Whether any of the setup's lifetimes reaches its hundredth erasure, at this growth rate.
-pub spec fn reaches_last_erasure(setup: Setup, growth: UsableGrowth) -> Bool {
-  any index in 0..setup.lifetimes { erasures_in(setup, waits_for(setup, growth), index) == 100 }
-}
-
-// Whether any of a seed's lifetimes would count as far as `value` in so many turns, if its flash
-// had no limit. This is what trials on different flash, or at different paces, have in common.
-pub spec fn any_reaches(
-  value: Size,
-  turns: Int,
-  growth: UsableGrowth,
-  seed: u64,
-  lifetimes: Int,
-) -> Bool {
-  any index in 0..lifetimes {
-    lifetime.turn_reaching(value, growth, random.stream(seed, index)) <= turns
-  }
-}
-
 pub fn run(setup: Setup, growth: UsableGrowth) -> Trial {
   claim identical(result.growth, growth)
-  claim (result.outcome is :lasted(_)) == always_lasts(setup, growth)
-  claim (result.most_erasures == 100) == reaches_last_erasure(setup, growth)
+  claim (result.outcome is :lasted(_)) == cohort.always_lasts(setup, growth)
+  claim (result.most_erasures == 100) == cohort.reaches_last_erasure(setup, growth)
   claim if result.outcome is :wore_out(losses) {
-    are_losses_of(losses, setup, waits_for(setup, growth), 0, setup.lifetimes)
+    are_losses_of(losses, setup, cohort.waits_for(setup, growth), 0, setup.lifetimes)
   }
 
   // The same outcomes, in terms that hold for any flash and any number of turns.
   spec too_high = tally.highest_value(setup.flash_size) + 1
   claim (result.outcome is :wore_out(_))
-    == any_reaches(too_high, setup.turns, growth, setup.seed, setup.lifetimes)
-  claim (result.most_erasures == 100) == any_reaches(
+    == cohort.any_reaches(too_high, setup.turns, growth, setup.seed, setup.lifetimes)
+  claim (result.most_erasures == 100) == cohort.any_reaches(
     tally.last_erasure_at(setup.flash_size),
     setup.turns,
     growth,
@@ -282,11 +200,17 @@ pub fn run(setup: Setup, growth: UsableGrowth) -> Trial {
   claim if result.outcome is :wore_out(losses) {
     result.most_erasures == 100
       and losses.earliest_turn <= setup.turns
-      and any_reaches(too_high, losses.earliest_turn, growth, setup.seed, setup.lifetimes)
-      and not any_reaches(too_high, losses.earliest_turn - 1, growth, setup.seed, setup.lifetimes)
+      and cohort.any_reaches(too_high, losses.earliest_turn, growth, setup.seed, setup.lifetimes)
+      and not cohort.any_reaches(
+        too_high,
+        losses.earliest_turn - 1,
+        growth,
+        setup.seed,
+        setup.lifetimes,
+      )
   }
 
-  totals = run_batches(setup, growth, waits_for(setup, growth))
+  totals = run_batches(setup, growth, cohort.waits_for(setup, growth))
   count = F64(setup.lifetimes)
   outcome: Outcome = match totals.losses {
     some(losses) => :wore_out(losses)
@@ -305,8 +229,8 @@ pub fn run(setup: Setup, growth: UsableGrowth) -> Trial {
 // The highest value that any of the setup's lifetimes leaves on its flash, at this growth rate.
 pub fn highest_reached(setup: Setup, growth: UsableGrowth) -> Int {
   claim every value in 1..=tally.highest_value(setup.flash_size) {
-    (result >= value) == any_reaches(value, setup.turns, growth, setup.seed, setup.lifetimes)
+    (result >= value) == cohort.any_reaches(value, setup.turns, growth, setup.seed, setup.lifetimes)
   }
 
-  run_batches(setup, growth, waits_for(setup, growth)).highest_reached
+  run_batches(setup, growth, cohort.waits_for(setup, growth)).highest_reached
 }

@@ -1,3 +1,5 @@
+import random
+
 const millennium = Setup { turns: 15_778_800_000, flash_size: 16, lifetimes: 400, seed: 1 }
 
 test "a trial sums up its lifetimes, taken one at a time" (seed: u64, extra_lifetimes: u8) {
