@@ -5,7 +5,7 @@ import ./experiment { LifetimeCount, Setup, UsableGrowth }
 import ./flash { Erasures }
 import ./goal { is_met }
 import ./lifetime { Lifetime, Turns }
-import ./morris { Waits }
+import ./morris { Growth, Waits }
 import ./tally
 
 // The errors of the final estimates, as fractions of the true count. `typical` is their root mean
@@ -41,7 +41,7 @@ type Totals {
   losses: Losses? = none,
 }
 
-fn Totals.of(life: Lifetime, growth: UsableGrowth, setup: Setup) -> Totals {
+fn Totals.of(life: Lifetime, growth: Growth, setup: Setup) -> Totals {
   error = morris.estimate(growth, life.value) / F64(setup.turns) - 1.0
   Totals {
     erasures: life.erasures,
@@ -110,6 +110,14 @@ spec fn is_highest_reached_of(
     and every index in first..end { value_in(setup, waits, index) <= highest }
 }
 
+// All that's proved of the totals of the lifetimes in `first..end`. Their sums are only tested.
+spec fn are_totals_of(totals: Totals, setup: Setup, waits: Waits, first: Int, end: Int) -> Bool {
+  are_losses_of(totals.losses, setup, waits, first, end)
+    and is_most_erasures_of(totals.most_erasures, setup, waits, first, end)
+    and is_highest_reached_of(totals.highest_reached, setup, waits, first, end)
+    and cohort.all_follow_their_waits(setup, waits, first, end)
+}
+
 // This is fixed, so that the sums of floats don't depend on how many cores there are.
 const batch_count = 64
 
@@ -118,59 +126,35 @@ fn batch_start(lifetimes: LifetimeCount, batch: Size) -> Int {
   Int(min(i128(batch) * lifetimes.ceil_div(batch_count), lifetimes))
 }
 
-fn run_batch(setup: Setup, growth: UsableGrowth, waits: Waits, first: Int, end: Int) -> Totals {
+fn run_batch(setup: Setup, waits: Waits, first: Int, end: Int) -> Totals {
   require 0 <= first <= end
 
-  claim are_losses_of(result.losses, setup, waits, first, end)
-  claim is_most_erasures_of(result.most_erasures, setup, waits, first, end)
-  claim is_highest_reached_of(result.highest_reached, setup, waits, first, end)
-  claim cohort.all_follow_their_waits(setup, waits, first, end)
+  claim are_totals_of(result, setup, waits, first, end)
 
   var totals = Totals {}
   for index in first..end {
-    invariant are_losses_of(totals.losses, setup, waits, first, index)
-    invariant is_most_erasures_of(totals.most_erasures, setup, waits, first, index)
-    invariant is_highest_reached_of(totals.highest_reached, setup, waits, first, index)
-    invariant cohort.all_follow_their_waits(setup, waits, first, index)
+    invariant are_totals_of(totals, setup, waits, first, index)
 
     life = cohort.nth_lifetime(setup, waits, index)
     prove life.erasures == erasures_in(setup, waits, index)
       and life.value == value_in(setup, waits, index)
-    totals.add(Totals.of(life, growth, setup))
+    totals.add(Totals.of(life, waits.growth, setup))
   }
 
   totals
 }
 
-fn run_batches(setup: Setup, growth: UsableGrowth, waits: Waits) -> Totals {
-  claim are_losses_of(result.losses, setup, waits, 0, setup.lifetimes)
-  claim is_most_erasures_of(result.most_erasures, setup, waits, 0, setup.lifetimes)
-  claim is_highest_reached_of(result.highest_reached, setup, waits, 0, setup.lifetimes)
-  claim cohort.all_follow_their_waits(setup, waits, 0, setup.lifetimes)
+fn run_batches(setup: Setup, waits: Waits) -> Totals {
+  claim are_totals_of(result, setup, waits, 0, setup.lifetimes)
 
   batches = parallel.filled_by(batch_count, batch => {
     first = batch_start(setup.lifetimes, batch)
-    run_batch(setup, growth, waits, first, batch_start(setup.lifetimes, batch + 1))
+    run_batch(setup, waits, first, batch_start(setup.lifetimes, batch + 1))
   })
 
   var totals = Totals {}
   for batch, more in batches {
-    invariant are_losses_of(totals.losses, setup, waits, 0, batch_start(setup.lifetimes, batch))
-    invariant is_most_erasures_of(
-      totals.most_erasures,
-      setup,
-      waits,
-      0,
-      batch_start(setup.lifetimes, batch),
-    )
-    invariant is_highest_reached_of(
-      totals.highest_reached,
-      setup,
-      waits,
-      0,
-      batch_start(setup.lifetimes, batch),
-    )
-    invariant cohort.all_follow_their_waits(setup, waits, 0, batch_start(setup.lifetimes, batch))
+    invariant are_totals_of(totals, setup, waits, 0, batch_start(setup.lifetimes, batch))
 
     totals.add(more)
   }
@@ -210,7 +194,7 @@ pub fn run(setup: Setup, growth: UsableGrowth) -> Trial {
       )
   }
 
-  totals = run_batches(setup, growth, cohort.waits_for(setup, growth))
+  totals = run_batches(setup, cohort.waits_for(setup, growth))
   count = F64(setup.lifetimes)
   outcome: Outcome = match totals.losses {
     some(losses) => :wore_out(losses)
@@ -232,5 +216,5 @@ pub fn highest_reached(setup: Setup, growth: UsableGrowth) -> Int {
     (result >= value) == cohort.any_reaches(value, setup.turns, growth, setup.seed, setup.lifetimes)
   }
 
-  run_batches(setup, growth, cohort.waits_for(setup, growth)).highest_reached
+  run_batches(setup, cohort.waits_for(setup, growth)).highest_reached
 }
