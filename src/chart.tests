@@ -1,5 +1,6 @@
 import ./printed
-import ./trial { Errors, Losses }
+import ./totals { Losses }
+import ./trial { Errors }
 
 const setup = Setup { turns: 15_778_800_000, flash_size: 16, lifetimes: 400, seed: 1 }
 

@@ -1,5 +1,6 @@
 import ./goal { Goal }
-import ./trial { Errors, Losses }
+import ./totals { Losses }
+import ./trial { Errors }
 
 const trials = [
   Trial {

@@ -1,4 +1,6 @@
 import random
+import ./lifetime
+import ./morris { Waits }
 
 const millennium = Setup { turns: 15_778_800_000, flash_size: 16, lifetimes: 400, seed: 1 }
 
@@ -54,14 +56,6 @@ test "each of many lifetimes has its own random numbers, and a lone loss among t
 
   expect worn_turns.size == 1
   expect run(setup, 0.1).outcome == :wore_out(Losses { count: 1, earliest_turn: worn_turns[0] })
-}
-
-test batch_start {
-  3, 2                => 2
-  3, 63               => 3
-  1000, 1             => 16
-  1000, 64            => 1000
-  Int.max_value(), 64 => Int.max_value()
 }
 
 test "over a millennium, the errors are centered on zero and as large as theory says" {
