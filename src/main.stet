@@ -131,9 +131,9 @@ fn main() -> u8 uses settings, Console, Exit.quit, Log, Stdout {
   claim before io.write_stdout(_) {
     every report.render_plan(chosen, setup, _) returned lines {
       lines.ends_with(report.pace_caution)
-        == (chosen.fastest_pace is some(pace)
+        == (chosen.lasts is some(lasts)
           and cohort.reaches_last_erasure(
-            plan.at_pace(pace, chosen.flash_used, setup),
+            plan.at_pace(lasts.pace, chosen.flash_used, setup),
             chosen.growth,
           ))
     }

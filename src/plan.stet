@@ -15,9 +15,12 @@ pub data Plan {
   growth: UsableGrowth,
   flash_needed: FlashSize?,  // This is none if no size is enough.
   flash_used: FlashSize,
-  fastest_pace: Pace?,  // This is none if the flash used wears out at every pace.
-  pace_reached_last_erasure: Bool,
+  lasts: Lasts?,  // This is none if the flash used wears out at every pace.
 }
+
+// The fastest pace at which no lifetime wears out, and whether any used its hundredth erasure
+// there.
+pub data Lasts { pace: Pace, reached_last_erasure: Bool }
 
 pub spec fn at_pace(pace: Pace, flash_size: FlashSize, setup: Setup) -> Setup {
   Setup { ..setup, turns: pace * 60 * 24 * 365_250, flash_size, goal: none }
@@ -36,22 +39,25 @@ pub fn Plan.new(goal: Goal, setup: Setup, flash_given: FlashSize?) -> Plan {
   // On the flash used, an ordinary trial lasts up to the plan's pace, and at none above it.
   claim every pace in 1..=17_000_000 {
     if trial.run(at_pace(pace, result.flash_used, setup), result.growth) returns tried {
-      (tried.outcome is :lasted(_)) == (result.fastest_pace is some(fastest) and pace <= fastest)
+      (tried.outcome is :lasted(_)) == (result.lasts is some(lasts) and pace <= lasts.pace)
     }
   }
 
-  claim result.pace_reached_last_erasure
-    == (result.fastest_pace is some(pace)
-      and cohort.reaches_last_erasure(at_pace(pace, result.flash_used, setup), result.growth))
+  claim if result.lasts is some(lasts) {
+    lasts.reached_last_erasure
+      == cohort.reaches_last_erasure(at_pace(lasts.pace, result.flash_used, setup), result.growth)
+  }
 
   growth = growth_for(goal)
   flash_needed = least_flash(setup, growth)
   flash_used = flash_given else flash_needed else flash.max_size
   on_flash_used = Setup { ..setup, flash_size: flash_used, goal: none }
-  fastest_pace = fastest_lasting_pace(on_flash_used, growth)
-  pace_reached_last_erasure =
-    fastest_pace is some(pace) and trial_at(pace, on_flash_used, growth).reached_last_erasure()
-  Plan { goal, growth, flash_needed, flash_used, fastest_pace, pace_reached_last_erasure }
+  lasts = fastest_lasting_pace(on_flash_used, growth).map(pace => Lasts {
+    pace,
+    reached_last_erasure: trial_at(pace, on_flash_used, growth).reached_last_erasure(),
+  })
+
+  Plan { goal, growth, flash_needed, flash_used, lasts }
 }
 
 spec fn has_margin_on(size: FlashSize, setup: Setup, growth: UsableGrowth) -> Bool {

@@ -96,8 +96,7 @@ pub fn render_plan(plan: Plan, setup: Setup, tried: Trial) -> Text {
     result == goal_line(plan) + needs_line(plan) + lasts_lines(plan)
   }
 
-  claim result.ends_with(pace_caution)
-    == (plan.fastest_pace is not none and plan.pace_reached_last_erasure)
+  claim result.ends_with(pace_caution) == (plan.lasts is some(lasts) and lasts.reached_last_erasure)
 
   score = match tried.outcome {
     :lasted(errors) => score_line(plan, errors.within_goal, setup.lifetimes)
@@ -122,9 +121,9 @@ fn score_line(plan: Plan, within_goal: Int, lifetimes: Int) -> Text {
 }
 
 fn lasts_lines(plan: Plan) -> Text {
-  pace = plan.fastest_pace else return "Lasts  at no pace, on {plan.flash_used} bytes\n"
-  line = "Lasts  at up to {pace.with_noun("turn")} a minute, on {plan.flash_used} bytes\n"
-  if plan.pace_reached_last_erasure { line + pace_caution } else { line }
+  lasts = plan.lasts else return "Lasts  at no pace, on {plan.flash_used} bytes\n"
+  line = "Lasts  at up to {lasts.pace.with_noun("turn")} a minute, on {plan.flash_used} bytes\n"
+  if lasts.reached_last_erasure { line + pace_caution } else { line }
 }
 
 pub fn render_shift(recommended: Recommendation?) -> Text {

@@ -1,4 +1,5 @@
 import ./goal { Goal }
+import ./plan { Lasts }
 import ./totals { Losses }
 import ./trial { Errors }
 
@@ -83,8 +84,7 @@ const planned = Plan {
   growth: 0.0555,
   flash_needed: 1234,
   flash_used: 2345,
-  fastest_pace: 30,
-  pace_reached_last_erasure: false,
+  lasts: Lasts { pace: 30, reached_last_erasure: false },
 }
 
 const planned_setup = Setup { turns: 15_778_800_000, flash_size: 2345, lifetimes: 1200, seed: 1 }
@@ -121,7 +121,8 @@ test "the pace has commas and singulars, and its flash has no commas" {
     (1, "up to 1 turn a minute"),
     (none, "no pace"),
   )
-  expect plan_lines(Plan { ..planned, fastest_pace })[3..] == ["Lasts  at {shown}, on 2345 bytes"]
+  lasts = fastest_pace.map(pace => Lasts { pace, reached_last_erasure: false })
+  expect plan_lines(Plan { ..planned, lasts })[3..] == ["Lasts  at {shown}, on 2345 bytes"]
 }
 
 test "every goal prints as it was typed, less its trailing zeros" {
