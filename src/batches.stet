@@ -2,6 +2,7 @@
 import parallel
 import ./cohort { erasures_in, value_in }
 import ./experiment { LifetimeCount, Setup }
+import ./goal { Goal }
 import ./morris { Waits }
 import ./totals { Totals, are_totals_of }
 
@@ -13,7 +14,7 @@ fn batch_start(lifetimes: LifetimeCount, batch: Size) -> Int {
   Int(min(i128(batch) * lifetimes.ceil_div(batch_count), lifetimes))
 }
 
-fn run_batch(setup: Setup, waits: Waits, first: Int, end: Int) -> Totals {
+fn run_batch(setup: Setup, waits: Waits, goal: Goal?, first: Int, end: Int) -> Totals {
   require 0 <= first <= end
 
   claim are_totals_of(result, setup, waits, first, end)
@@ -25,18 +26,18 @@ fn run_batch(setup: Setup, waits: Waits, first: Int, end: Int) -> Totals {
     life = cohort.nth_lifetime(setup, waits, index)
     prove life.erasures == erasures_in(setup, waits, index)
       and life.value == value_in(setup, waits, index)
-    totals.add(Totals.of(life, waits.growth, setup))
+    totals.add(Totals.of(life, waits.growth, setup.turns, goal))
   }
 
   totals
 }
 
-pub fn run_batches(setup: Setup, waits: Waits) -> Totals {
+pub fn run_batches(setup: Setup, waits: Waits, goal: Goal?) -> Totals {
   claim are_totals_of(result, setup, waits, 0, setup.lifetimes)
 
   batches = parallel.filled_by(batch_count, batch => {
     first = batch_start(setup.lifetimes, batch)
-    run_batch(setup, waits, first, batch_start(setup.lifetimes, batch + 1))
+    run_batch(setup, waits, goal, first, batch_start(setup.lifetimes, batch + 1))
   })
 
   var totals = Totals {}

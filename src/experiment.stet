@@ -1,6 +1,5 @@
 // What there is to choose about a trial: its growth rate and its setup.
 import ./flash { FlashSize }
-import ./goal { Goal }
 import ./lifetime { Turns }
 
 // A rate that may be tried and reported. With faster growth, the average rests on overcounts too
@@ -10,10 +9,4 @@ pub type UsableGrowth = F64 where 0.0 <= it <= 1000.0, "must be from 0 to 1000"
 pub type LifetimeCount = Int where it >= 1, "must be 1 or more"
 
 // What the trials of all the growth rates have in common.
-pub data Setup {
-  turns: Turns,
-  flash_size: FlashSize,
-  lifetimes: LifetimeCount,
-  seed: u64,
-  goal: Goal? = none,
-}
+pub data Setup { turns: Turns, flash_size: FlashSize, lifetimes: LifetimeCount, seed: u64 }

@@ -51,7 +51,6 @@ fn main() -> u8 uses settings, Console, Exit.quit, Log, Stdout {
         and (options.within is not none or setup.flash_size == (options.flash else 16))
         and setup.lifetimes == options.lifetimes
         and setup.seed == options.seed
-        and setup.goal == options.within
     }
   }
 
@@ -89,7 +88,11 @@ fn main() -> u8 uses settings, Console, Exit.quit, Log, Stdout {
   }
 
   claim before report.render(_, setup, trials) {
-    every tried in trials { identical(tried, trial.run(setup, tried.growth)) }
+    any cli.read<Options>(_, _, _, _, _) returned options {
+      every tried in trials {
+        identical(tried, trial.run(setup, tried.growth, options.within))
+      }
+    }
   }
 
   // The rate that's advised is the slowest of which no lifetime wore out.
@@ -193,7 +196,6 @@ fn main() -> u8 uses settings, Console, Exit.quit, Log, Stdout {
     flash_size: options.flash else 16,
     lifetimes: options.lifetimes,
     seed: options.seed,
-    goal: options.within,
   }
 
   planned = options.within.map(within => Plan.new(within, setup, options.flash))
@@ -205,7 +207,7 @@ fn main() -> u8 uses settings, Console, Exit.quit, Log, Stdout {
 
   if rates.is_empty() { rates = ladder.growth_rates(setup.turns, setup.flash_size) }
 
-  trials = rates.map(growth => trial.run(setup, growth))
+  trials = rates.map(growth => trial.run(setup, growth, options.within))
   var output = report.render(options.pace, setup, trials)
   if planned is some(chosen) {
     output += "\n" + report.render_plan(chosen, setup, trials[0])

@@ -23,14 +23,14 @@ pub data Plan {
 pub data Lasts { pace: Pace, reached_last_erasure: Bool }
 
 pub spec fn at_pace(pace: Pace, flash_size: FlashSize, setup: Setup) -> Setup {
-  Setup { ..setup, turns: pace * 60 * 24 * 365_250, flash_size, goal: none }
+  Setup { ..setup, turns: pace * 60 * 24 * 365_250, flash_size }
 }
 
 // The plan goes by the setup's turns, lifetimes and seed, and not by its flash.
 pub fn Plan.new(goal: Goal, setup: Setup, flash_given: FlashSize?) -> Plan {
   // An ordinary trial has no loss or caution on the flash needed or more, and has one on any less.
   claim every size in 2..=4096 {
-    if trial.run(Setup { ..setup, flash_size: size, goal: none }, result.growth) returns tried {
+    if trial.run(Setup { ..setup, flash_size: size }, result.growth) returns tried {
       (tried.outcome is :lasted(_) and tried.most_erasures < 100)
         == (result.flash_needed is some(needed) and size >= needed)
     }
@@ -51,7 +51,7 @@ pub fn Plan.new(goal: Goal, setup: Setup, flash_given: FlashSize?) -> Plan {
   growth = growth_for(goal)
   flash_needed = least_flash(setup, growth)
   flash_used = flash_given else flash_needed else flash.max_size
-  on_flash_used = Setup { ..setup, flash_size: flash_used, goal: none }
+  on_flash_used = Setup { ..setup, flash_size: flash_used }
   lasts = fastest_lasting_pace(on_flash_used, growth).map(pace => Lasts {
     pace,
     reached_last_erasure: trial_at(pace, on_flash_used, growth).reached_last_erasure(),

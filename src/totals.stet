@@ -2,7 +2,7 @@
 import ./cohort { erasures_in, value_in, worn_out_at }
 import ./experiment { Setup }
 import ./flash { Erasures }
-import ./goal { is_met }
+import ./goal { Goal, is_met }
 import ./lifetime { Lifetime, Turns }
 import ./morris { Growth, Waits }
 
@@ -19,8 +19,8 @@ pub data Totals {
   losses: Losses? = none,
 }
 
-pub fn Totals.of(life: Lifetime, growth: Growth, setup: Setup) -> Totals {
-  error = morris.estimate(growth, life.value) / F64(setup.turns) - 1.0
+pub fn Totals.of(life: Lifetime, growth: Growth, turns: Turns, goal: Goal?) -> Totals {
+  error = morris.estimate(growth, life.value) / F64(turns) - 1.0
   Totals {
     erasures: life.erasures,
     most_erasures: life.erasures,
@@ -28,7 +28,7 @@ pub fn Totals.of(life: Lifetime, growth: Growth, setup: Setup) -> Totals {
     errors: error,
     squared_errors: error * error,
     worst_error: error,
-    within_goal: Int(setup.goal is some(goal) and is_met(goal, error)),
+    within_goal: Int(goal is some(wanted) and is_met(wanted, error)),
     losses: life.worn_out_at.map(turn => Losses { count: 1, earliest_turn: turn }),
   }
 }

@@ -3,12 +3,13 @@ import ./batches { run_batches }
 import ./cohort { any_reaches, waits_for }
 import ./experiment { Setup, UsableGrowth }
 import ./flash { Erasures }
+import ./goal { Goal }
 import ./tally
 import ./totals { Losses, are_losses_of }
 
 // The errors of the final estimates, as fractions of the true count. `typical` is their root mean
 // square, `bias` is their mean, and `worst` is the one that's furthest from zero. `within_goal`
-// is how many of them meet the setup's goal, if it has one.
+// is how many of them meet the goal, if the trial was given one.
 pub data Errors { typical: F64, bias: F64, worst: F64, within_goal: Int = 0 }
 
 // A rate that ever wore out has no errors to show. Its survivors are just the counters that ran
@@ -26,7 +27,8 @@ pub data Trial {
 // that rests on this trial comes with a caution.
 pub fn Trial.reached_last_erasure(self) -> Bool { @most_erasures == flash.max_erasures }
 
-pub fn run(setup: Setup, growth: UsableGrowth) -> Trial {
+// With a goal, it also counts the lifetimes that meet it.
+pub fn run(setup: Setup, growth: UsableGrowth, goal: Goal? = none) -> Trial {
   claim identical(result.growth, growth)
   claim (result.outcome is :lasted(_)) == cohort.always_lasts(setup, growth)
   claim (result.most_erasures == 100) == cohort.reaches_last_erasure(setup, growth)
@@ -52,7 +54,7 @@ pub fn run(setup: Setup, growth: UsableGrowth) -> Trial {
       and not any_reaches(too_high, losses.earliest_turn - 1, growth, setup.seed, setup.lifetimes)
   }
 
-  totals = run_batches(setup, waits_for(setup, growth))
+  totals = run_batches(setup, waits_for(setup, growth), goal)
   count = F64(setup.lifetimes)
   outcome: Outcome = match totals.losses {
     some(losses) => :wore_out(losses)
@@ -74,5 +76,5 @@ pub fn highest_reached(setup: Setup, growth: UsableGrowth) -> Int {
     (result >= value) == any_reaches(value, setup.turns, growth, setup.seed, setup.lifetimes)
   }
 
-  run_batches(setup, waits_for(setup, growth)).highest_reached
+  run_batches(setup, waits_for(setup, growth), goal: none).highest_reached
 }

@@ -7,21 +7,14 @@ const millennium = Setup { turns: 15_778_800_000, flash_size: 16, lifetimes: 400
 test "a trial sums up its lifetimes, taken one at a time" (seed: u64, extra_lifetimes: u8) {
   // The first rate lasts, the second wears out about half of the time, and the third always does.
   growth = each(5.0, 0.1, 0.0)
-  setup = Setup {
-    turns: 1480,
-    flash_size: 2,
-    lifetimes: 1 + Int(extra_lifetimes),
-    seed,
-    goal: 12.5,
-  }
-
+  setup = Setup { turns: 1480, flash_size: 2, lifetimes: 1 + Int(extra_lifetimes), seed }
   waits = Waits.new(growth, 908)
   lives = List.filled_by(setup.lifetimes, index => {
     var rng = random.stream(seed, index)
     lifetime.live(1480, 2, waits, edit rng)
   })
 
-  trial = run(setup, growth)
+  trial = run(setup, growth, goal: 12.5)
   count = F64(lives.size)
   expect trial.mean_erasures == lives.sum(life => F64(life.erasures)) / count
   expect trial.most_erasures == lives.map(life => life.erasures).max()
