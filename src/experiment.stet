@@ -10,3 +10,10 @@ pub type LifetimeCount = Int where it >= 1, "must be 1 or more"
 
 // What the trials of all the growth rates have in common.
 pub data Setup { turns: Turns, flash_size: FlashSize, lifetimes: LifetimeCount, seed: u64 }
+
+// A setup that has no flash yet. A plan starts from this, and tries it on several sizes.
+pub data Workload { turns: Turns, lifetimes: LifetimeCount, seed: u64 }
+
+pub fn Workload.on(self, flash_size: FlashSize) -> Setup {
+  Setup { turns: @turns, flash_size, lifetimes: @lifetimes, seed: @seed }
+}

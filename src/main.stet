@@ -1,7 +1,7 @@
 import cli
 import io
 import ./cohort
-import ./experiment { LifetimeCount, Setup, UsableGrowth }
+import ./experiment { LifetimeCount, UsableGrowth, Workload }
 import ./flash { FlashSize }
 import ./goal { Goal }
 import ./ladder
@@ -114,8 +114,7 @@ fn main() -> u8 uses settings, Console, Exit.quit, Log, Stdout {
 
   // The plan is for the report's turns, lifetimes and seed.
   claim before report.render_plan(_, setup, _) {
-    last Plan.new(_, asked, _) returned _
-      and setup == Setup { ..asked, flash_size: setup.flash_size }
+    last Plan.new(_, workload, _) returned _ and setup == workload.on(setup.flash_size)
   }
 
   // The plan goes by that report's own trial, so it has no score if a lifetime wore out.
@@ -135,10 +134,7 @@ fn main() -> u8 uses settings, Console, Exit.quit, Log, Stdout {
     every report.render_plan(chosen, setup, _) returned lines {
       lines.ends_with(report.pace_caution)
         == (chosen.lasts is some(lasts)
-          and cohort.reaches_last_erasure(
-            plan.at_pace(lasts.pace, chosen.flash_used, setup),
-            chosen.growth,
-          ))
+          and cohort.reaches_last_erasure(plan.at_pace(lasts.pace, setup), chosen.growth))
     }
   }
 
@@ -191,20 +187,16 @@ fn main() -> u8 uses settings, Console, Exit.quit, Log, Stdout {
   claim never uses settings except [cli.read]
 
   options = cli.read<Options>("prayer-wheel") catch e { return cli.report(e) }
-  var setup = Setup {
+  workload = Workload {
     turns: wheel.lifetime_turns(options.pace),
-    flash_size: options.flash else 16,
     lifetimes: options.lifetimes,
     seed: options.seed,
   }
 
-  planned = options.within.map(within => Plan.new(within, setup, options.flash))
+  planned = options.within.map(within => Plan.new(within, workload, options.flash))
+  setup = workload.on(planned?.flash_used else options.flash else 16)
   var rates = options.growth
-  if planned is some(chosen) {
-    rates = [chosen.growth]
-    setup.flash_size = chosen.flash_used
-  }
-
+  if planned is some(chosen) { rates = [chosen.growth] }
   if rates.is_empty() { rates = ladder.growth_rates(setup.turns, setup.flash_size) }
 
   trials = rates.map(growth => trial.run(setup, growth, options.within))
