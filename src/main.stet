@@ -1,40 +1,15 @@
 import cli
 import io
 import ./cohort
-import ./experiment { LifetimeCount, UsableGrowth, Workload }
-import ./flash { FlashSize }
-import ./goal { Goal }
+import ./experiment { UsableGrowth }
+import ./goal
 import ./ladder
+import ./options { Options }
 import ./plan { Plan }
 import ./ranking
 import ./report
 import ./shift
 import ./trial { Trial }
-import ./wheel { Pace }
-
-// Counts a thousand years of prayer wheel turns with Morris counters, on flash that survives a
-// hundred erasures, and charts their error against their wear.
-data Options {
-  growth: List<UsableGrowth>,       // a growth rate to try, in place of the usual ten
-  within: Goal?,                    // plan a wheel whose tally is right to within this much
-  shift: Bool,                      // recommend a rate that firmware can do with a bit shift
-  flash: FlashSize?,                // the size of the flash (16 by default, or what --within needs)
-  pace: Pace = 30,                  // turns per minute
-  lifetimes: LifetimeCount = 1000,  // lifetimes to simulate at each rate
-  seed: u64 = 108,                  // the same seed gives the same report
-}
-  where within is none or not shift, "--shift can't be used with --within",
-    within is none or growth.is_empty(), "--within can't be used with --growth"
-
-Options is cli.Cli {
-  growth as "-g --growth PERCENT",
-  within as "-w --within PERCENT",
-  shift as "--shift",
-  flash as "-f --flash BYTES",
-  pace as "-p --pace TURNS",
-  lifetimes as "-n --lifetimes COUNT",
-  seed as "-s --seed NUMBER"
-}
 
 spec fn are_trials_of(trials: [Trial], rates: [UsableGrowth]) -> Bool {
   trials.size == rates.size
@@ -187,12 +162,7 @@ fn main() -> u8 uses settings, Console, Exit.quit, Log, Stdout {
   claim never uses settings except [cli.read]
 
   options = cli.read<Options>("prayer-wheel") catch e { return cli.report(e) }
-  workload = Workload {
-    turns: wheel.lifetime_turns(options.pace),
-    lifetimes: options.lifetimes,
-    seed: options.seed,
-  }
-
+  workload = options.workload()
   planned = options.within.map(within => Plan.new(within, workload, options.flash))
   setup = workload.on(planned?.flash_used else options.flash else 16)
   var rates = options.growth
