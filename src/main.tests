@@ -1,6 +1,7 @@
 // Helpers for the tests in command/, which run the real main on a simulated machine.
 import server/scenarios { run_command }
 import ./experiment { Setup }
+import ./trial
 
 // The scene can call `run_command` as often as it likes.
 pub fn with_tool(scene: fn()) { scenarios.run(main, autostart: false, scene) }
