@@ -15,19 +15,14 @@ fn worn(growth: F64) -> Trial {
   Trial { growth, mean_erasures: 100.0, most_erasures: 100, outcome: :wore_out(losses) }
 }
 
-fn column_in(line: Str, mark: Char) -> Int? { line.char_list().find(mark) }
+fn chart_of(trials: [Trial]) -> printed.Chart { printed.Chart.found_in(render(setup, trials)) }
 
 test "a point is level with its error, and above its erasures" {
-  lines = render(setup, [lasting(2.0, 20.0, 0.1), lasting(0.5, 80.0, 0.05), worn(0.1)]).lines()
-  rule = lines[18].char_list()
-  ticks = List.filled_by(rule.size, column => column).filter(column => rule[column] == '┬')
-  expect lines[19].words().list() == ["0", "20", "40", "60", "80", "100", "erasures"]
-
-  high = lines.first_where(line => line.trim().starts_with("10% ┤")) else panic("no 10%")
-  low = lines.first_where(line => line.trim().starts_with("5% ┤")) else panic("no 5%")
-  expect column_in(high, '●') == ticks[1]
-  expect column_in(low, '★') == ticks[4]
-  expect lines[1].ends_with("┃ worn out") and lines[2].ends_with("┃ × 0.1%")
+  chart = chart_of([lasting(2.0, 20.0, 0.1), lasting(0.5, 80.0, 0.05), worn(0.1)])
+  expect chart.numbers == ["0", "20", "40", "60", "80", "100", "erasures"]
+  expect chart.dots() == [chart.cell_at_ticks(20, 10.0)]
+  expect chart.stars() == [chart.cell_at_ticks(80, 5.0)]
+  expect chart.edges.map(edges => edges.note).starts_with([" worn out", " × 0.1%"])
 }
 
 test "the axis is logarithmic, and no longer than it has to be" {
@@ -39,26 +34,25 @@ test "the axis is logarithmic, and no longer than it has to be" {
 
 test "a lone point is drawn inside the frame, wherever it is" {
   error = each(0.0, 1e-16, 0.000_004, 0.01, 0.05, 1.0, 3000.0)
-  lines = render(setup, [lasting(1.0, each(0.0, 50.0, 100.0), error)]).lines()
-  expect lines[1..18].count(line => line.contains("★")) == 1
-  expect not lines[1..18].any(line => line.contains("●"))
-  expect lines[1..18].all(line => column_in(line, '┃') == column_in(lines[18], '┚'))
+  chart = chart_of([lasting(1.0, each(0.0, 50.0, 100.0), error)])
+  expect chart.stars().size == 1 and chart.dots().is_empty()
+  expect chart.has_straight_frame()
 }
 
 test "any crowd of points keeps the frame straight" (points: List<(u8, u16)>) {
   trials = points.map(((wear, error)) => lasting(0.125, F64(wear) / 2.55, F64(error) / 1000.0))
-  chart = render(setup, trials)
-  lines = chart.lines()
-  expect lines.size == 20
-  expect lines[1..18].all(line => column_in(line, '┃') == column_in(lines[18], '┚'))
-  expect not chart.contains("%0")
+  text = render(setup, trials)
+  expect text.lines().size == 20 and not text.contains("%0")
+
+  chart = printed.Chart.found_in(text)
+  expect chart.rows.size == 17 and chart.has_straight_frame()
 }
 
 test "every trial has a point, and each point and label is a trial's" (points: List<(u8, u16)>) {
   // Each rate is its own position, so no two labels are alike.
   figures = points.map(((wear, error)) => (F64(wear) / 2.55, (F64(error) + 1.0) / 1000.0))
   trials = List.filled_by(figures.size, at => lasting(F64(at), figures[at].0, figures[at].1))
-  chart = printed.Chart.found_in(render(setup, trials))
+  chart = chart_of(trials)
   cells = chart.points()
   expect cells.all(cell => figures.any(((wear, error)) => chart.stands_for(cell, wear, error)))
 
@@ -81,7 +75,7 @@ test "in any cluster, a label is nearer to its own point than to any other" (
   // The labels differ in width too.
   rates = [1.0, 20.0, 0.3, 0.45, 0.555, 0.000_625]
   trials = List.filled_by(figures.size, at => lasting(rates[at], figures[at].0, figures[at].1))
-  chart = printed.Chart.found_in(render(setup, trials))
+  chart = chart_of(trials)
   for label in chart.labels() {
     at = rates.find_where(rate => "{rate}%" == label.text) else panic("no rate has this label")
     expect chart.point_named_by(label) is some(cell)
@@ -97,7 +91,7 @@ test "just the slowest rate that lasted has a star" (picks: List<(u8, u8, Bool)>
     lasting(growth, [0.0, 98.0, 99.5, 100.0][place % 4], [0.03, 0.034, 2.0][place % 3])
   })
 
-  chart = printed.Chart.found_in(render(setup, trials))
+  chart = chart_of(trials)
   survivors = trials.filter(tried => tried.outcome is :lasted(_))
   slowest = survivors.min_by(tried => tried.growth) else {
     expect chart.stars().is_empty()
@@ -126,7 +120,7 @@ test "in any crowd, the star has no label but the best rate's, and that just onc
 ) {
   trials = crowd(corner, picks)
   slowest = trials.min_by(tried => tried.growth) else return
-  chart = printed.Chart.found_in(render(setup, [worn(0.0)] + trials))
+  chart = chart_of([worn(0.0)] + trials)
   [star] = chart.stars() else panic("a rate lasted, so there's one star")
   labels = chart.labels_beside(star)
   if not labels.is_empty() { expect labels == ["{slowest.growth}%"] }
@@ -147,7 +141,7 @@ test "in any crowd, one more rate in the star's cell changes nothing, wherever i
 }
 
 test "the first line explains the star, even if the plot has none" {
-  expect render(setup, [each(lasting(2.0, 20.0, 0.1), worn(0.1))]).lines()[0]
+  expect chart_of([each(lasting(2.0, 20.0, 0.1), worn(0.1))]).key
     == "Typical error     ● a growth rate, as measured     ★ the best     ⠤⠤ theory"
 }
 
@@ -164,8 +158,8 @@ test "worn-out rates that don't fit beside the chart are counted" {
 }
 
 test "the worn-out rates that are listed are the first ones given" {
-  chart = printed.Chart.found_in(render(setup, List.filled_by(20, at => worn(F64(at)))))
-  expect chart.beside[1..16] == List.filled_by(15, at => "× {at}%")
+  chart = chart_of(List.filled_by(20, at => worn(F64(at))))
+  expect chart.beside()[1..16] == List.filled_by(15, at => "× {at}%")
 }
 
 test "theory's curve goes by the wheel and the flash" {
@@ -186,10 +180,8 @@ test "theory's curve passes close to what's measured" {
 }
 
 test "the curve runs into a point that agrees with theory" {
-  chart = render(setup, [lasting(0.25, 60.0, predicted_error(setup, 60.0) / 100.0)])
-  lines = chart.lines()
-  line = lines[1..].first_where(line => line.contains("★")) else panic("there's no point")
-  column = column_in(line, '★') else panic("there's no point")
-  cells = line.char_list()
-  expect cells[column - 1] is '⠁'..='⣿' or cells[column + 1] is '⠁'..='⣿'
+  chart = chart_of([lasting(0.25, 60.0, predicted_error(setup, 60.0) / 100.0)])
+  [star] = chart.stars() else panic("there's no point")
+  cells = chart.rows[star.row]
+  expect cells[star.column - 1] is '⠁'..='⣿' or cells[star.column + 1] is '⠁'..='⣿'
 }

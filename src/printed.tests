@@ -2,29 +2,66 @@
 
 pub data Cell { column: Int, row: Int }
 
-// `rows` is what's inside the frame, and `beside` is the lines to the right of it. `top` and
-// `bottom` are the errors at the ends of the axis, in percent.
-pub data Chart { rows: List<List<Char>>, beside: List<Text>, top: F64, bottom: F64 }
+// A row's part of the frame. `tick` is the error that's written to its left, in percent, and `note`
+// is all that's to its right. `left` and `right` are where its edges are in the line.
+pub data Edges { tick: F64?, left: Int, right: Int, note: Text }
+
+// `key` is the line above the frame, and `rows` is what's inside it. `rule` is its bottom line,
+// and `numbers` is the words under that. `top` and `bottom` are the errors at the ends of the axis.
+pub data Chart {
+  key: Text,
+  rows: List<List<Char>>,
+  edges: List<Edges>,
+  rule: List<Char>,
+  numbers: List<Text>,
+  top: F64,
+  bottom: F64,
+}
 
 pub fn Chart.found_in(report: Str) -> Chart {
-  var rows = List<List<Char>>(), beside = List<Text>(), ticks = List<F64?>()
-  for line in report.lines() {
-    (framed, some(note)) = line.cut_text("┃") else continue
+  lines = report.lines()
+  first = lines.find_where(line => line.contains("┃")) else panic("there's no chart")
+  end = lines.find_where(line => line.contains("└")) else panic("the chart has no bottom line")
+
+  var rows = List<List<Char>>(), edges = List<Edges>()
+  for line in lines[first..end] {
+    (framed, some(note)) = line.cut_text("┃") else panic("a row has no right edge")
     (margin, some(inside)) = framed.cut_text(if framed.contains("┤") { "┤" } else { "│" }) else {
       panic("a row has no left edge")
     }
 
+    tick = if framed.contains("% ┤") { margin.trim_suffix("% ").trim().to_float() } else { none }
     rows.push(inside.char_list())
-    ticks.push(margin.trim().trim_suffix("%").to_float())
-    if not note.is_blank() { beside.push(note.trim()) }
+    edges.push(Edges { tick, left: margin.char_count(), right: framed.char_count(), note })
   }
 
-  top = ticks[0] else panic("the top row has no tick")
-  bottom = ticks[ticks.size - 1] else panic("the bottom row has no tick")
-  Chart { rows, beside, top, bottom }
+  top = edges[0].tick else panic("the top row has no tick")
+  bottom = edges[edges.size - 1].tick else panic("the bottom row has no tick")
+  rule = lines[end].char_list()
+  numbers = lines[end + 1].words().map(word => "{word}")
+  Chart { key: lines[first - 1], rows, edges, rule, numbers, top, bottom }
+}
+
+pub fn Chart.has_straight_frame(self) -> Bool {
+  @edges.all(edges => edges.left == @rule.find('└') and edges.right == @rule.find('┚'))
+}
+
+// The lines to the right of the frame.
+pub fn Chart.beside(self) -> List<Text> {
+  @edges.filter(edges => not edges.note.is_blank()).map(edges => "{edges.note.trim()}")
+}
+
+// The cell that's above this number of erasures, and level with this error, going by the ticks.
+pub fn Chart.cell_at_ticks(self, erasures: Int, error: F64) -> Cell {
+  marks = List.filled_by(@rule.size, at => at).filter(at => @rule[at] == '┬')
+  number = @numbers.find("{erasures}") else panic("no tick has these erasures")
+  row = @edges.find_where(edges => edges.tick == error) else panic("no tick has this error")
+  Cell { column: marks[number] - @edges[row].left - 1, row }
 }
 
 pub fn Chart.points(self) -> List<Cell> { @marked_with(['●', '★']) }
+
+pub fn Chart.dots(self) -> List<Cell> { @marked_with(['●']) }
 
 pub fn Chart.stars(self) -> List<Cell> { @marked_with(['★']) }
 

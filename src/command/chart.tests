@@ -6,7 +6,7 @@ import ../printed
 test "the printed chart shows the trials that the options ask for" with scenarios {
   with_tool(() => {
     chart = printed.Chart.found_in(run_command(slow_wheel).stdout)
-    expect chart.beside == ["worn out", "× 0.94%", "× 0.5%"]
+    expect chart.beside() == ["worn out", "× 0.94%", "× 0.5%"]
     expect chart.points().size == 3
 
     for tried in slow_wheel_trials()[..3] {
