@@ -12,10 +12,10 @@ const last_column = 60
 const last_row = 16
 const erasures_per_tick = 20
 
-// `error` is in percent.
-data Point { erasures: F64, error: F64, label: Text, is_best: Bool }
-
 data Cell { column: Int, row: Int }
+
+// A rate as it's drawn: a dot, or the star if it's the best.
+data Point { cell: Cell, label: Text, is_star: Bool }
 
 // A logarithmic axis, which runs from its first tick to its last.
 data ErrorAxis { ticks: List<F64> }
@@ -55,41 +55,55 @@ fn column_of(erasures: F64) -> Int {
 }
 
 pub fn render(setup: Setup, trials: [Trial]) -> Text {
-  best = ranking.best(trials)
-  var points = List<Point>(), worn_out = List<Text>()
-  for at, tried in trials {
-    label = "{tried.growth}%"
-    match tried.outcome {
-      :lasted(errors) => points.push(Point {
-        erasures: tried.mean_erasures,
-        error: 100.0 * errors.typical,
-        label,
-        is_best: at == best,
-      })
-      :wore_out(_) => worn_out.push(label)
-    }
-  }
+  axis = axis_for(setup, trials)
+  points = points_of(trials, axis)
 
-  // The axis has room for most of theory's curve, whichever rates were tried.
-  curve_ends = [5, max_erasures].map(erasures => predicted_error(setup, F64(erasures)))
-  axis = ErrorAxis.around(points.map(point => point.error) + curve_ends)
+  // The curve goes around the points, and the labels go where there's still room.
   var plot = Canvas.new(last_column + 1, last_row + 1)
-  cells =
-    points.map(point => Cell { column: column_of(point.erasures), row: axis.row(point.error) })
-  for cell in cells { plot.write(cell.column, cell.row, "●") }
-
-  // The star comes after the dots, so that no rate that shares its cell can hide it.
-  star = points.find_where(point => point.is_best).map(at => cells[at])
-  if star is some(cell) { plot.write(cell.column, cell.row, "★") }
-
+  for point in points { add_point(edit plot, point) }
   add_curve(edit plot, axis, setup)
-  for at, point in points {
-    // Any label beside the star would be read as the best rate's.
-    if cells[at] == star and not point.is_best { continue }
-    add_label(edit plot, point.label, cells[at], cells)
+  for point in points { add_label(edit plot, point, points) }
+
+  frame(plot, axis, beyond_the_limit(trials))
+}
+
+// The typical error in percent, or none for a rate that wore out.
+fn measured_error(tried: Trial) -> F64? {
+  :lasted(errors) = tried.outcome else return none
+  100.0 * errors.typical
+}
+
+fn label_of(tried: Trial) -> Text { "{tried.growth}%" }
+
+// The axis has room for most of theory's curve, whichever rates were tried.
+fn axis_for(setup: Setup, trials: [Trial]) -> ErrorAxis {
+  curve_ends = [5, max_erasures].map(erasures => predicted_error(setup, F64(erasures)))
+  ErrorAxis.around(trials.filter_map(measured_error) + curve_ends)
+}
+
+// Returns none for a rate that wore out, which isn't on the plot.
+fn cell_of(tried: Trial, axis: ErrorAxis) -> Cell? {
+  Cell { column: column_of(tried.mean_erasures), row: axis.row(try measured_error(tried)) }
+}
+
+// The rates that lasted, in their order. Any other rate in the star's cell is left to the table,
+// since its dot would hide the star, and its label would be read as the best rate's.
+fn points_of(trials: [Trial], axis: ErrorAxis) -> List<Point> {
+  best = ranking.best(trials) else return []
+  star_cell = cell_of(trials[best], axis)
+
+  var points = List<Point>()
+  for at, tried in trials {
+    cell = cell_of(tried, axis) else continue
+    is_star = at == best
+    if is_star or cell != star_cell { points.push(Point { cell, label: label_of(tried), is_star }) }
   }
 
-  frame(plot, axis, beyond_the_limit(worn_out))
+  points
+}
+
+fn add_point(edit plot: Canvas, point: Point) {
+  plot.write(point.cell.column, point.cell.row, if point.is_star { "★" } else { "●" })
 }
 
 // The error, in percent, that theory gives for the growth rate that costs this many erasures. Such
@@ -118,16 +132,19 @@ fn dot_at(position: F64, dots_per_cell: Size, last_cell: Size) -> Int? {
   ((position + 0.5) * F64(dots_per_cell)).floor().to_int(0, (last_cell + 1) * dots_per_cell - 1)
 }
 
-// Writes the label beside its own point, and beside no other. If the chart is too crowded there,
-// the table still has it.
-fn add_label(edit plot: Canvas, label: Str, own: Cell, points: [Cell]) {
-  Cell { column, row } = own
-  left = column + 1 - label.size
+// Writes a point's label beside it, and beside no point in another cell. So the star, which has its
+// cell to itself, gets no label but its own. If the chart is too crowded, the table has the rate.
+fn add_label(edit plot: Canvas, own: Point, points: [Point]) {
+  Cell { column, row } = own.cell
+  width = own.label.size
+  left = column + 1 - width
   for (start, line) in [(column, row - 1), (left, row - 1), (column + 2, row), (left, row + 1)] {
-    if not plot.has_room(start, line, label.size) { continue }
-    if points.any(point => point != own and point.is_beside(start, line, label.size)) { continue }
+    if not plot.has_room(start, line, width) { continue }
+    if points.any(other => other.cell != own.cell and other.cell.is_beside(start, line, width)) {
+      continue
+    }
 
-    plot.write(start, line, label)
+    plot.write(start, line, own.label)
     return
   }
 }
@@ -138,7 +155,8 @@ fn Cell.is_beside(self, column: Int, row: Int, width: Size) -> Bool {
 }
 
 // The lines to the right of the plot, from the top down.
-fn beyond_the_limit(labels: [Text]) -> List<Text> {
+fn beyond_the_limit(trials: [Trial]) -> List<Text> {
+  labels = trials.filter(tried => tried.outcome is :wore_out(_)).map(label_of)
   var lines: List<Text> = ["worn out"]
   shown = if labels.size <= last_row { labels.size } else { last_row - 1 }
   for label in labels[..shown] { lines.push("× {label}") }
