@@ -104,12 +104,12 @@ test "estimates average out near the true count" {
   expect (mean - F64(turns)).abs() < 4.0 * (variance / F64(count)).sqrt()
 }
 
-// How a run of turns shifts the chances of a counter's values: `[from][to]` is the chance of going
+// How a run of turns changes the chances of a counter's values: `[from][to]` is the chance of going
 // from one to the other, less 1 where they're the same. Leaving that 1 out keeps the digits of a
 // chance that's far below a float's last place.
-type Shifts { rows: List<List<F64>> }
+type Transitions { rows: List<List<F64>> }
 
-fn Shifts.then(self, later: Shifts) -> Shifts {
+fn Transitions.then(self, later: Transitions) -> Transitions {
   var rows = copy @rows
   for from, edit row in rows {
     for to in from..row.size {
@@ -118,13 +118,13 @@ fn Shifts.then(self, later: Shifts) -> Shifts {
     }
   }
 
-  Shifts { rows }
+  Transitions { rows }
 }
 
 // The chance of each final value up to `highest`, if a coin is tossed on every turn. It starts from
 // the rule for one turn, and doubles the run for each binary digit, so a millennium is quick.
 fn every_turn_chances(turns: Turns, growth: F64, highest: Size) -> List<F64> {
-  var run = Shifts { rows: List.filled(highest + 1, List.filled(highest + 1, 0.0)) }
+  var run = Transitions { rows: List.filled(highest + 1, List.filled(highest + 1, 0.0)) }
   var one_turn = copy run, chance = 1.0
   for value in 0..=highest {
     one_turn.rows[value][value] = -chance
