@@ -2,6 +2,7 @@
 # With the built program, $PROGRAM, `--within 1` takes at most five times as long as its ordinary
 # report.
 set -eu
+. "$(dirname "$0")/helpers.sh"
 
 # A plan runs four trials where the report runs one. A busy machine can slow either run by more
 # than the margin, so this takes the best of five pairs. A search would fail them all.
@@ -13,9 +14,9 @@ for _ in 1 2 3 4 5; do
   end=$(date +%s%N)
 
   head -n "$(wc -l < ordinary)" plan | diff - ordinary
-  grep -q '^Needs  721 bytes$' plan
+  expect_line plan '^Needs  721 bytes$'
   echo "the report took $((middle - start)) ns, and the plan $((end - middle)) ns"
   if [ $((end - middle)) -le $((5 * (middle - start))) ]; then exit 0; fi
 done
 
-exit 1
+fail "The plan always took more than five times as long as its report."
