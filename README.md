@@ -1,6 +1,15 @@
 # Thousand-Year Prayer Wheel
 
-A prayer wheel is to turn for a thousand years, and keep its tally on a scrap of flash that survives a hundred erasures. This command shows how good that tally can be. It simulates Morris counters at several growth rates, over many seeded lifetimes, and charts their error against their wear.
+A prayer wheel is to turn for a thousand years, and keep its tally on a scrap of flash memory that survives only a hundred erasures. Counting every turn would wear out 16 bytes within a day. This command shows the wheel's maker how good an approximate tally can be.
+
+The tally is a **Morris counter**. It stores a small number, and on each turn it has a chance of raising that number by one. The chance falls as the number climbs, so writes grow rarer, and the number gives an estimate of the true count.
+
+The counter's **growth rate** is how much more each step is worth than the one before. At 100% the steps double, and at 0% it counts exactly. Slower growth is more accurate, but wears the flash faster. A counter is **worn out** when it needs a 101st erasure.
+
+A **lifetime** is one simulated thousand years of one wheel. Chance makes each one different, so the command runs many lifetimes at each of several growth rates, and advises the slowest rate that never wore out.
+
+## Choosing a growth rate
+Build the command and run it, from the top of this project:
 
     stet build -o tmp/prayer-wheel
     tmp/prayer-wheel
@@ -48,15 +57,20 @@ Best: 0.143% is the slowest growth that never wore out.
 Its tally is typically off by 2.60%, or 26.0 years of turning.
 ```
 
-The star is the advised rate's point, even where other rates share its cell. Those are left to the table, so the only label beside the star is the advised rate's, if that has room. If every rate wore out, the plot has no star.
+The advice is in the last two lines. With 16 bytes of flash and 30 turns a minute, use a growth rate of 0.143%, and expect the final tally to be off by about 2.6%.
 
-Errors compare the final estimate with the true count. The typical error is their root mean square, and the mean error keeps their signs, so it's near zero. A rate that wore out in any lifetime has no errors shown, since its survivors are just the counters that ran low. Its row says how many wore out, and the year of the first.
+The chart plots each rate's typical error against the erasures that it used, and the curve is what theory predicts. The star is the advised rate. Rates that wore out are listed to the right. A crowded chart leaves out some labels, but the table always has every rate.
 
-"Never wore out" means in the lifetimes that were tried. If the advised rate's most erasures is 100, the report ends with one more line:
+The table's errors compare each lifetime's final estimate with the true count. The typical error is their root mean square. The mean error keeps their signs, so it's near zero, and the worst is the one furthest from zero. A rate that wore out in any lifetime shows no errors, since its survivors are just the counters that ran low. Its row says how many wore out, and the year of the first. If every rate wore out, there's no advice and no star.
+
+If any lifetime of the advised rate reached its hundredth erasure, the rate has no margin, and the report ends with one more line:
 
     Caution: it reached the last erasure, so another lifetime could wear out.
 
-This is a simple rule that goes by the lifetimes tried, so with very few of them its absence promises little. Run more lifetimes before you trust a rate near the edge. Growth far above 100% needs more of them too, since its rare, huge overcounts are what bring the average back to the true count. That's why a rate above 1000% is refused.
+### How far to trust it
+- **All advice and cautions go by the lifetimes tried.** More lifetimes, or another seed, can wear out a rate that lasted, or call for more flash or a slower pace.
+- **Very few lifetimes promise little,** even with no caution. Run more before you trust a rate near the edge. Growth far above 100% needs more too, since its rare, huge overcounts are what bring the average back to the true count. That's why a rate above 1000% is refused.
+- **Power cuts aren't simulated.** The flash is erased all at once, so a cut just after an erasure would lose a real wheel's tally.
 
 ## Planning a wheel
 To start from a promise, such as "right to within 5%", give it as a goal:
@@ -71,31 +85,29 @@ That prints the ordinary report for one rate, and then a plan:
     Lasts  at up to 35 turns a minute, on 37 bytes
     Caution: at that pace it reached the last erasure, so another lifetime could wear out.
 
-- **Goal.** The rate lets the goal cover three typical errors, so a few lifetimes may still miss it. It's the goal squared and divided by 450, rounded down to three significant digits.
-- **Needs** is the least flash on which none of the lifetimes reaches its hundredth erasure, or "more than 4096 bytes". The report is for that flash, or for 4096 bytes if none is enough. To check a chip that you already have, give its size with `--flash`, which doesn't change what's needed.
+- **Goal** gives the rate to use, which is the goal squared and divided by 450, rounded down to three significant digits. The goal then covers three typical errors, so a few lifetimes may still miss it.
+- **Needs** is the least flash on which no lifetime reaches its hundredth erasure, or "more than 4096 bytes". The report is for that flash, or for 4096 bytes if none is enough. To check a chip that you already have, give its size with `--flash`, which doesn't change what's needed.
 - **Score** counts the report's lifetimes whose final error, in either direction, is at most the goal. It's left out if any of them wore out.
-- **Lasts** is the fastest pace, up to 17,000,000, at which none of the lifetimes wears out on the report's flash. Reaching the hundredth erasure counts as lasting. If the chip is too small, this is below your own pace, or "no pace".
-- **The caution** follows Lasts if any lifetime reaches its hundredth erasure at that pace, on that flash. The report above may have its own caution too, which is about your pace.
-
-Needs, Lasts and its caution go by the lifetimes tried. More lifetimes, or another seed, can call for more flash or a slower pace. Lasts usually leaves no margin, so run more lifetimes before you turn a wheel that fast.
+- **Lasts** is the fastest pace, up to 17,000,000 turns a minute, at which no lifetime wears out on the report's flash. If the chip is too small, this is below your own pace, or "no pace".
+- **The caution** follows if any lifetime reaches its hundredth erasure at the Lasts pace. One usually does, so run more lifetimes before you turn a wheel that fast. The report above may have its own caution, which is about your pace.
 
 ## A rate for firmware
-A small controller grows its counter by a bit shift, so its rate has to be 1/1, 1/2, 1/4 and so on. To be told which:
+A small controller grows its counter by a bit shift, so its rate has to be 1/1, 1/2, 1/4 and so on. Shift 0 is 100%, and each further shift halves the rate. To be told which to use, run:
 
     tmp/prayer-wheel --shift
 
-That prints the ordinary report, for the usual ten rates or those that you name, and then a blank line and the shift:
+That prints the ordinary report, and then a blank line and the shift:
 
     Shift  9: use a growth rate of 1/512, typically off by 3.10%
 
-Shift 0 is 100%, and each further shift halves the rate. You get the one that's nearest to the report's best rate by ratio, whether it's faster or slower. A slower one often wears out, and such a rate is never advised, so then you get the next faster shift that lasts. The error is that of the shift's own rate, with your flash, pace, lifetimes and seed. If every rate in the report wore out, the line is `Shift  none`.
+You get the shift that's nearest to the report's best rate by ratio, whether it's faster or slower. If that one wears out in any lifetime, you get the next faster shift that lasts. The error is that of the shift's own rate, with your flash, pace, lifetimes and seed. If every rate in the report wore out, the line is `Shift  none`.
 
-If the shift's rate reached its hundredth erasure in any lifetime, a caution follows it, as with `-p 20000 --shift`:
+If the shift's rate reached its hundredth erasure in any lifetime, a caution follows it, as with `--pace 20000 --shift`:
 
     Shift  9: use a growth rate of 1/512, typically off by 3.13%
     Caution: it reached the last erasure, so another lifetime could wear out.
 
-This too goes by the lifetimes tried. The report keeps its own star and caution, which are about its best rate, so a run can have two cautions. To see how near the shift comes to its last erasure, run its rate, which for 1/512 is `-g 0.1953125`.
+The report keeps its own star and caution, which are about its best rate, so a run can have two cautions. To see how near the shift comes to its last erasure, run its rate, which for 1/512 is `--growth 0.1953125`.
 
 ## Options
 | Option | Default | Meaning |
@@ -111,64 +123,35 @@ This too goes by the lifetimes tried. The report keeps its own star and caution,
     tmp/prayer-wheel --flash 2 --pace 5                  # a slow wheel, with two bytes
     tmp/prayer-wheel -g 0.14 -g 0.139 -g 0.138 -n 10000  # a closer look at the edge
 
-On four cores, the default run takes a quarter of a second. The time grows with the flash and the lifetimes, to about a minute for 4096 bytes. A plan runs up to four trials of its rate, which take about ten seconds for `--within 1`, and up to a minute for the tightest goals. A shift adds one trial, or two if the nearest wears out.
+The time grows with the flash and the lifetimes. On four cores, the default run takes about 0.3 seconds, and `--flash 4096` takes about a minute and a half. A plan runs up to four trials of its rate, and `--within 1` takes at most five times as long as its ordinary report. That's about 9 seconds, and the tightest goal takes about a minute. A shift adds one trial, or two if the nearest wears out.
 
 ## How it works
 - **The counter.** With a growth rate of a, a counter that holds c goes up on each turn with probability (1 + a)^-c, and stands for ((1 + a)^c - 1) / a turns. In theory, that's typically off by √(a / 2) of the count.
-- **Skipping ahead.** The wait for the next increment is geometric, so it's drawn directly. A lifetime takes thousands of steps in place of billions.
-- **The flash.** One byte counts the erasures, and each increment clears one bit of the rest. The flash is erased only when none is left. Every increment is written to it, and the final estimate is read from its bytes. Power cuts aren't simulated. The scrap is one erase block, so a cut just after an erasure would lose a real wheel's tally.
-- **Planning.** A lifetime draws the same waits on any flash and at any pace, which only decide where it stops. So one trial on the most flash gives the size needed, and one at the fastest pace gives the first turn on which the chip wears out. One more, at the Lasts pace, decides its caution.
+- **Skipping ahead.** The wait for the next increment is drawn directly, so a lifetime takes thousands of steps in place of billions.
+- **The flash.** One byte counts the erasures, and each increment clears one bit of the rest. The flash is erased only when none is left, and the final estimate is read from its bytes.
+- **Planning.** A lifetime draws the same waits on any flash and at any pace, which only decide where it stops. So one trial on the most flash gives the size needed, and one at the fastest pace gives the Lasts pace.
 
-## What's proved, and what's tested
-Proved, for every choice of options:
+## What's proved, and what's only tested
+`stet prove --thorough` runs the proofs, and `stet test --thorough --scripts` runs the tests.
 
-**The flash**
-- Writing only clears bits. The flash takes a hundred erasures, and refuses the next without changing.
-- Blank flash reads as 0, and each increment makes it read one more. It's erased only when the tally has no bit left to clear.
-- An increment is refused only once all hundred erasures are used, and the last value stays readable.
+### Proved
+These hold for every choice of options, in any run that finishes without a panic. The proofs rely on the claims of Stet's own libraries.
 
-**A lifetime**
-- It goes on until a drawn wait passes its last turn, or an increment is refused. It's worn out exactly when one was refused.
-- Its final value is the number of increments stored, and every erasure is counted.
-- Each wait is drawn for the rate being tried and the value that's stored. That the waits have the right lengths is only tested.
+- **The flash** only has bits cleared between erasures, and takes a hundred erasures but no more. It always reads back the last value stored.
+- **A lifetime** stores every increment that it draws, until its turns are over or it needs a 101st erasure. It's worn out in just that second case.
+- **The report** is for your flash, pace, lifetimes and seed, and for any rates that you name, in your order. A rate counts as lasting exactly when all its lifetimes did, and the slowest such rate is advised. For any other, the number that wore out and the turn of the first are right.
+- **A plan** needs the least flash on which no lifetime reaches its hundredth erasure, and lasts at the fastest pace at which none wears out. It finds no size or no pace only if there is none. It has no score if a lifetime of its report wore out.
+- **A shift** that's advised never wore out, has the error of an ordinary run of its rate, and leaves the report's results as they were. A shift is passed over for a faster one only if it wears out.
+- **A caution** follows the best rate, the Lasts pace or the shift exactly when a lifetime of that advice reached its hundredth erasure.
+- **The output** is the report, then any plan or shift that you asked for, and nothing else. With valid options, the exit code is 0 exactly when writing it succeeds. No clock, file, environment variable or outside randomness affects it.
 
-**The report**
-- It uses your flash, pace, lifetimes and seed. If you name rates, just those are tried, in your order. Choosing the usual ten is only tested.
-- A rate counts as lasting exactly when all its lifetimes did. Otherwise, the number that wore out and the turn of the first are right.
-- It advises the slowest rate tried that never wore out. If there's none, it says that every rate wore out.
-- It ends with the caution exactly when the advised rate reached its hundredth erasure in some lifetime.
+### Only tested
+The statistical tests use fixed seeds.
 
-**A plan**
-- Its report is for the goal's one rate, on the flash that you gave, or else the flash needed, or else 4096 bytes. Working out that rate is only tested.
-- The flash needed is the least on which an ordinary run of that rate neither wears out nor reaches a hundredth erasure. More flash does as well. If no size is found, none up to 4096 bytes is enough.
-- On the report's flash, nothing wears out at the Lasts pace or below, and something does at every faster pace allowed. If no pace is found, every pace wears something out.
-- The plan ends with its caution exactly when there's a Lasts pace, and some lifetime reaches its hundredth erasure at that pace, on the report's flash.
-- There's no Score line if any of the report's lifetimes wore out.
+- **The waits have the right lengths.** Skipping ahead agrees with tossing a coin on every turn, on runs of up to 1,480 turns. For two fast-growing counters, it also agrees with the exact chances over a whole millennium.
+- **The statistics are right.** That covers the errors, the score and the table's erasures. Estimates average out near the true count, with the spread that theory gives, up to the fastest pace and the most flash.
+- **The right rates are chosen** as the usual ten, for a goal, for a shift, and as the shift that's nearest to the best rate.
+- **The printed text shows what was worked out.** That covers the wording, the table, the lines of a plan or a shift, and the chart with its star and labels. The samples on this page are the ones that the program prints.
+- **The options are read correctly,** a seed gives the same report on one core or three, and `--within 1` keeps to its time limit.
 
-**A shift**
-- It never wore out, and its error is the one that an ordinary run of its rate gets, with your flash, pace, lifetimes and seed.
-- It's the nearest shift to the best rate if that lasts, and otherwise the next faster one that does. There's no shift only if none of those lasts, or there's no best rate. Finding the nearest, and working out a shift's rate, are only tested.
-- The output ends with the caution exactly when the shift's rate reached its hundredth erasure in some lifetime, so never after `Shift  none`.
-- The report is made from the same results with `--shift` as without it.
-
-**The output**
-- With valid options, standard output gets the report once, then a blank line and the plan or the shift if you asked for one, and nothing else. The exit code is 0 exactly when that write succeeds.
-
-These rules share three gaps, which are only tested:
-- **Reading the options** from the command line.
-- **The statistics:** every error, the score, and the table's erasures, apart from whether a rate reached 100.
-- **Printing the results.** The proofs cover which rate is advised, and whether each caution appears. They don't cover the wording, or that the chart, the table, the plan's lines and the shift's line show the figures that were worked out.
-
-The proofs are about runs that finish without a panic, and rely on the claims of Stet's own libraries. The compiler also checks that the program uses no clock, file, environment variable or outside source of randomness.
-
-Checked as it runs: the options' ranges, that no default rate is above 1000%, and any index or sum that the compiler couldn't prove safe.
-
-Only tested, with fixed seeds for the statistics:
-- Skipping ahead agrees with tossing a coin on every turn, on runs of up to 1,480 turns, in the final value, the erasures and the turn of wearing out. Over a whole millennium, up to the fastest pace, the final values of two fast-growing counters agree with the exact chances for tossing every turn.
-- Waits and estimates agree to eight digits with the rule for one turn, at six growth rates that reach the fastest pace and the most flash.
-- Estimates average out near the true count, with the spread that theory gives, over a whole millennium: with the defaults, at the fastest pace and on the most flash. The average is also tested at four rates from 100% to 1000%.
-- The printed chart and table, read back as text, show the trials that the options ask for, and each label is nearer to its own point than to any other. The report at the top of this page is the one that the program prints.
-- The plot has one star when a rate is advised, at that rate's point, and none otherwise. No label is beside it but that rate's, and other rates in its cell take up no room.
-- The rate for each of the 9,991 goals. The plan on this page is the one that the program prints, and `--within 1` takes at most five times as long as its ordinary report.
-- The nearest shift, for every three-digit rate from 0.0001% to 999%. The shifts on this page are the ones that the program prints.
-- The default rates, of which the fastest is 760%, and that a seed repeats its report, on one core or three.
+The options' ranges, the limit of 1000% on the usual ten rates, and any index or sum that the compiler couldn't prove safe are checked as the program runs.
