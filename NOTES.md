@@ -18,8 +18,8 @@
 
 ## Other rules
 - A year is 365.25 days, the wheel never rests, and years are counted from 1.
-- Rates are listed in the order given, and a rate's results don't depend on which others are tried.
-- A counter that wears out, or a goal that can't be met, is a result, so the exit code is 0. It's 2 for a bad option, and 1 if the report can't be written.
+- A rate's results don't depend on which others are tried.
+- The exit code is 2 for a bad option, and 1 if the report can't be written.
 - Chart labels are placed in the order of the rates, and the star gets at most one, even if its rate was named twice. Other rates in the star's cell take up no room. Any label is left out if it has no room, or if it would also be beside another point.
 - A rate too large for a float, such as `-g 1e999`, is refused as not being a number, so its message doesn't give the range.
 - A goal goes by its value and not its spelling, so `-w 2.100` and `-w 21e-1` both mean 2.1%. It's never rounded, so `-w 1.125` is refused.
